@@ -1,0 +1,12 @@
+// Shapes for the tests of every module.
+import ./geometry { Point }
+
+pub fn point(x: Int, y: Int) -> Point { Point { x, y } }
+
+// Reads corners that are written as in "0,0 4,0 0,3".
+pub fn ring(text: Str) -> List<Point> {
+  text.words().map(word => {
+    [x, y] = word.split(',').filter_map(number => number.to_int()) else panic("expected x,y")
+    point(x, y)
+  })
+}
