@@ -1,0 +1,89 @@
+// Cuts one ring into triangles by clipping ears. An ear is a corner that turns left, and whose
+// triangle with its two neighbors holds no other corner.
+import ./geometry { Edge, Point, turn }
+
+// Its corners run counterclockwise.
+pub data Triangle { a: Point, b: Point, c: Point }
+
+// True if the point is inside the triangle or on a side, and isn't one of its corners. A point on a
+// side has to count, or the corners that lie in a line would be left with no area to make a piece.
+fn Triangle.is_blocked_by(self, point: Point) -> Bool {
+  point != @a
+    and point != @b
+    and point != @c
+    and turn(@a, @b, point) >= 0
+    and turn(@b, @c, point) >= 0
+    and turn(@c, @a, point) >= 0
+}
+
+// A corner's neighbors among the corners that remain, as positions in the ring.
+data Neighbors { before: Int, after: Int }
+
+// A corner that turns left. It's out of date once either of its neighbors has been clipped.
+data Candidate { cut_length: i128, corner: Int, neighbors: Neighbors }
+
+// Short cuts come first, which avoids fans of slivers that couldn't be merged.
+fn comes_first(one: Candidate, other: Candidate) -> Bool {
+  (one.cut_length, one.corner) < (other.cut_length, other.corner)
+}
+
+fn triangle_at(ring: [Point], corner: Int, neighbors: Neighbors) -> Triangle {
+  Triangle { a: ring[neighbors.before], b: ring[corner], c: ring[neighbors.after] }
+}
+
+fn candidate_at(ring: [Point], corner: Int, neighbors: Neighbors) -> Candidate? {
+  Triangle { a, b, c } = triangle_at(ring, corner, neighbors)
+  if turn(a, b, c) <= 0 { return none }
+  Candidate { cut_length: Edge { from: a, to: c }.length_squared(), corner, neighbors }
+}
+
+// The ring has its inside on its left. It may pass through a point more than once, and run both
+// ways along a bridge, but it may not cross itself.
+pub fn triangulate(ring: [Point]) -> List<Triangle> {
+  require ring.size >= 3
+
+  var remaining: List<Neighbors?> = List.filled(ring.size, none)
+  var candidates = Heap<Candidate>()
+
+  // If a triangle holds any corner then it holds one that doesn't turn left, so only those are
+  // searched. A clipped corner is outside of what remains, so the list never has to change.
+  var dents = List<Point>()
+  for corner, point in ring {
+    neighbors = Neighbors {
+      before: (corner - 1).floor_mod(ring.size),
+      after: (corner + 1) % ring.size,
+    }
+
+    remaining[corner] = neighbors
+    match candidate_at(ring, corner, neighbors) {
+      some(candidate) => candidates.push(candidate, comes_first)
+      none => dents.push(point)
+    }
+  }
+
+  var triangles = List<Triangle>()
+  while triangles.size < ring.size - 2 {
+    Candidate { corner, neighbors, .. } =
+      candidates.pop(comes_first) else panic("every ring has an ear")
+    if remaining[corner] != neighbors { continue }
+    triangle = triangle_at(ring, corner, neighbors)
+    if dents.any(dent => triangle.is_blocked_by(dent)) { continue }
+
+    triangles.push(triangle)
+    remaining[corner] = none
+    for side in [neighbors.before, neighbors.after] {
+      edit around = remaining[side] else panic("a corner's neighbors remain")
+      if around.after == corner {
+        around.after = neighbors.after
+      } else {
+        around.before = neighbors.before
+      }
+
+      if candidate_at(ring, side, around) is some(candidate) {
+        candidates.push(candidate, comes_first)
+      }
+    }
+  }
+
+  triangles
+}

@@ -1,0 +1,33 @@
+import ./geometry { double_area, edges_of }
+import ./shapes { point, ring }
+
+fn expect_full_cover(corners: [Point]) {
+  areas = triangulate(corners).map(triangle => turn(triangle.a, triangle.b, triangle.c))
+  expect areas.size == corners.size - 2
+  expect areas.all(area => area > 0)
+  expect areas.sum() == double_area(edges_of(corners))
+}
+
+test "an arrowhead is cut through its dent" {
+  expect triangulate(ring("0,0 4,1 8,0 4,9")) == [
+    Triangle { a: point(4, 9), b: point(0, 0), c: point(4, 1) },
+    Triangle { a: point(8, 0), b: point(4, 9), c: point(4, 1) },
+  ]
+}
+
+test "no triangle is flat, wherever the ring starts" {
+  var corners = ring(
+    each(
+      "0,0 1,0 2,0 3,0 4,0 5,0 2,9",
+      "0,0 1,0 2,0 3,0 2,1 1,2 0,3 0,2 0,1",
+      "0,0 2,0 2,1 1,1 1,2 0,2",
+      "0,0 5,0 5,3 4,3 4,1 3,1 3,3 2,3 2,1 1,1 1,3 0,3",
+    )
+  )
+  corners.rotate_left(each(0..6))
+  expect_full_cover(corners)
+}
+
+test "a ring may run both ways along a bridge" {
+  expect_full_cover(ring("0,0 3,0 3,3 0,3 0,0 1,1 1,2 2,2 2,1 1,1"))
+}
