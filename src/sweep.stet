@@ -1,0 +1,153 @@
+// Sweeps a line across the polygons from left to right, stopping at each corner, to find their
+// flaws. Corners with the same x are visited from the bottom up, as if the line were tilted a
+// little, so a vertical edge needs no special case.
+import ./geometry { Edge, Point, edges_of, turn }
+import ./polygons { Flaw, Polygon, Ring, RingName, rings_of }
+
+// One polygon's boundary, with its inside on the left. An edge is split wherever a corner touches
+// it, so edges meet only at their ends.
+pub data Region { edges: List<Edge> = [] }
+
+// An edge as the sweep meets it, with left < right. The inside is above a floor, and below any
+// other.
+data Span { left: Point, right: Point, ring: Int, is_floor: Bool }
+
+// Positive if the point is above the span's line, and negative if it's below.
+fn Span.side_of(self, point: Point) -> i128 { turn(@left, @right, point).sign() }
+
+fn Span.separates_ends_of(self, other: Span) -> Bool {
+  @side_of(other.left) * @side_of(other.right) < 0
+}
+
+fn Span.edge_until(self, point: Point) -> Edge {
+  if @is_floor { Edge { from: @left, to: point } } else { Edge { from: point, to: @left } }
+}
+
+fn spans_of(rings: [Ring]) -> List<Span> {
+  var spans = List<Span>()
+  for at, ring in rings {
+    for edge in edges_of(ring.corners) {
+      Edge { from, to } = edge
+      spans.push(Span { left: min(from, to), right: max(from, to), ring: at, is_floor: from < to })
+    }
+  }
+
+  spans.sort_by(span => span.left)
+  spans
+}
+
+type Sweep {
+  names: List<RingName>,
+  regions: List<Region>,
+  active: List<Span> = [],  // the spans that the line is cutting, from bottom to top
+
+  // This waits until the sweep ends, since a crossing that's found later explains more.
+  nesting_flaw: Flaw? = none,
+}
+
+fn Sweep.polygon_of(self, span: Span) -> Int { @names[span.ring].polygon }
+
+fn Sweep.crossing(self, one: Span, other: Span, near: Point) -> Flaw {
+  :crossing(@names[max(one.ring, other.ring)], @names[min(one.ring, other.ring)], near)
+}
+
+// Two spans that cross are always next to each other at some corner before they do.
+fn Sweep.refuse_crossing(self, lower: Span?, upper: Span?, point: Point) {
+  (some(one), some(other)) = (lower, upper) else return
+  if one.separates_ends_of(other) and other.separates_ends_of(one) {
+    fail @crossing(one, other, point)
+  }
+}
+
+// Refuses what shows only where more than two spans meet. Both lists are from bottom to top.
+fn Sweep.refuse_tangle(self, arriving: [Span], leaving: [Span], point: Point) {
+  if arriving.filter(span => span.right != point) is [one, other, ..] {
+    fail @crossing(one, other, point)
+  }
+
+  // Around the point, a ring that only touches itself comes in and goes out by turns.
+  around = arriving.reversed().map(span => (span, not span.is_floor))
+    + leaving.map(span => (span, span.is_floor))
+  var last_went_out = Map<Int, Bool>()
+  for (span, goes_out) in around {
+    if last_went_out.put(span.ring, goes_out) == goes_out { fail @crossing(span, span, point) }
+  }
+}
+
+// Returns the spans that go on from the point, from bottom to top.
+fn Sweep.leaving(self, arriving: [Span], starting: [Span], point: Point) -> List<Span> {
+  var leaving = copy starting
+  for span in arriving {
+    if span.right != point { leaving.push(Span { ..span, left: point }) }
+  }
+
+  leaving.sort_with((lower, upper) => lower.side_of(upper.right) > 0)
+  for at in 1..leaving.size {
+    (lower, upper) = (leaving[at - 1], leaving[at])
+    if lower.side_of(upper.right) == 0 {
+      fail Flaw.edges_overlap(@names[upper.ring], @names[lower.ring], point)
+    }
+  }
+
+  if arriving.size + leaving.size > 2 { @refuse_tangle(arriving, leaving, point) }
+  leaving
+}
+
+// Going up the line, each floor enters a polygon, and the next span has to leave the same one.
+fn Sweep.find_nesting_flaw(self, below: Span?, leaving: [Span]) -> Flaw? {
+  var inside: Int? = if below is some(span) and span.is_floor { @polygon_of(span) } else { none }
+  for span in leaving {
+    polygon = @polygon_of(span)
+    if span.is_floor {
+      if inside is some(other) { return :polygons_overlap(polygon, other, span.left) }
+      inside = polygon
+    } else {
+      if inside != polygon { return :stray_hole(polygon, span.left) }
+      inside = none
+    }
+  }
+
+  none
+}
+
+fn Sweep.visit(edit self, point: Point, starting: [Span]) {
+  low = @active.partition_point(span => span.side_of(point) > 0)
+  high = @active.partition_point(span => span.side_of(point) >= 0)
+  below: Span? = @active.get(low - 1)
+  above: Span? = @active.get(high)
+  arriving = copy @active[low..high]
+  leaving = @leaving(arriving, starting, point)
+
+  @refuse_crossing(below, leaving.first() else above, point)
+  @refuse_crossing(leaving.last(), above, point)
+  @nesting_flaw = @nesting_flaw else @find_nesting_flaw(below, leaving)
+
+  for span in arriving {
+    @regions[@polygon_of(span)].edges.push(span.edge_until(point))
+  }
+
+  @active.replace_range(low, high, leaving)
+}
+
+// Returns a region for each polygon, or fails with a flaw. Rings may touch, but only at points.
+pub fn regions_of(polygons: [Polygon]) -> List<Region> {
+  rings = rings_of(polygons)
+  spans = spans_of(rings)
+  var corners = rings.flat_map(ring => ring.corners).sorted()
+  corners.dedup()
+
+  var sweep = Sweep {
+    names: rings.map(ring => ring.name),
+    regions: List.filled(polygons.size, Region {}),
+  }
+
+  var next = 0
+  for corner in corners {
+    first = next
+    while next < spans.size and spans[next].left == corner { next += 1 }
+    sweep.visit(corner, spans[first..next])
+  }
+
+  if sweep.nesting_flaw is some(flaw) { fail flaw }
+  sweep.regions
+}

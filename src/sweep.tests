@@ -1,0 +1,48 @@
+import ./shapes { ring, shape }
+
+fn verdict(text: Str) -> Text {
+  _ = regions_of(shape(text)) catch flaw { return flaw.message() }
+  "fine"
+}
+
+const square = "0,0 9,0 9,9 0,9"
+
+test "holes, islands and rings that touch at points are fine" {
+  expect verdict("{square} / 1,1 2,1 1,2 / 5,5 6,5 5,6") == "fine"
+  expect verdict("{square} / 1,1 8,1 8,8 1,8; 3,3 4,3 3,4") == "fine"
+  expect verdict("{square} / 0,0 4,2 2,4 / 3,3 9,5 5,9") == "fine"
+  expect verdict("0,0 1,0 1,1 2,1 2,2 1,2 1,1 0,1") == "fine"
+}
+
+test "an edge is split where a corner touches it" {
+  [region] = regions_of(shape("{square} / 4,0 5,2 3,2")) else panic("there's one polygon")
+  expected = edges_of(ring("0,0 4,0 3,2 5,2 4,0 9,0 9,9 0,9"))
+  expect region.edges.sorted() == expected.sorted()
+}
+
+test "rings may not cross, even at a corner" {
+  expect verdict("0,0 4,4 4,0 0,4") == "polygons[0].outline crosses itself near [0, 4]"
+  expect verdict("0,0 2,2 5,5 5,0 2,2 0,4") == "polygons[0].outline crosses itself near [2, 2]"
+  expect verdict("{square} / 5,5 12,5 5,7")
+    == "polygons[0].holes[0] crosses polygons[0].outline near [9, 0]"
+}
+
+test "edges may not run along each other" {
+  expect verdict("0,0 1,1 2,2") == "polygons[0].outline runs along itself from [0, 0]"
+  expect verdict("{square} / 2,0 4,0 3,1")
+    == "polygons[0].outline runs along polygons[0].holes[0] from [2, 0]"
+  expect verdict("{square}; 9,0 12,0 9,9")
+    == "polygons[1].outline runs along polygons[0].outline from [9, 0]"
+}
+
+test "a hole has to be in its own polygon, and in no other hole" {
+  stray = "a hole of polygons[0] is outside its outline or inside another hole, at"
+  expect verdict("{square} / 11,1 12,1 11,2") == "{stray} [11, 1]"
+  expect verdict("{square} / 1,1 8,1 1,8 / 2,2 3,2 2,3") == "{stray} [2, 2]"
+  expect verdict("{square} / 11,1 12,1 11,2; 10,0 20,0 10,9") == "{stray} [11, 1]"
+  expect verdict("{square} / 9,2 12,3 9,4 7,3") == "{stray} [9, 2]"
+}
+
+test "polygons may not overlap" {
+  expect verdict("{square}; 1,1 2,1 1,2") == "polygons[1] overlaps polygons[0] at [1, 1]"
+}
