@@ -1,16 +1,24 @@
 // Sweeps a line across the polygons from left to right, stopping at each corner, to find their
-// flaws. Corners with the same x are visited from the bottom up, as if the line were tilted a
-// little, so a vertical edge needs no special case.
+// flaws and a bridge for each hole. Corners with the same x are visited from the bottom up, as if
+// the line were tilted a little, so a vertical edge needs no special case.
+import graph { UnionFind }
 import ./geometry { Edge, Point, edges_of, turn }
 import ./polygons { Flaw, Polygon, Ring, RingName, rings_of }
 
 // One polygon's boundary, with its inside on the left. An edge is split wherever a corner touches
-// it, so edges meet only at their ends.
-pub data Region { edges: List<Edge> = [] }
+// it, so edges meet only at their ends. The bridges cross the inside, and link every hole to the
+// outline, perhaps by way of other holes.
+pub data Region { edges: List<Edge> = [], bridges: List<Edge> = [] }
 
 // An edge as the sweep meets it, with left < right. The inside is above a floor, and below any
 // other.
-data Span { left: Point, right: Point, ring: Int, is_floor: Bool }
+data Span {
+  left: Point,
+  right: Point,
+  ring: Int,
+  is_floor: Bool,
+  latest: Point,  // the last corner that was visited from this span up to the next
+}
 
 // Positive if the point is above the span's line, and negative if it's below.
 fn Span.side_of(self, point: Point) -> i128 { turn(@left, @right, point).sign() }
@@ -28,7 +36,8 @@ fn spans_of(rings: [Ring]) -> List<Span> {
   for at, ring in rings {
     for edge in edges_of(ring.corners) {
       Edge { from, to } = edge
-      spans.push(Span { left: min(from, to), right: max(from, to), ring: at, is_floor: from < to })
+      left = min(from, to)
+      spans.push(Span { left, right: max(from, to), ring: at, is_floor: from < to, latest: left })
     }
   }
 
@@ -36,10 +45,16 @@ fn spans_of(rings: [Ring]) -> List<Span> {
   spans
 }
 
+// A corner that no edge reaches from the left. It has a bridge if a polygon's inside is on its
+// left.
+data Tip { ring: Int, bridge: Edge? }
+
 type Sweep {
   names: List<RingName>,
   regions: List<Region>,
   active: List<Span> = [],  // the spans that the line is cutting, from bottom to top
+  tips: List<Tip> = [],
+  touching: UnionFind = UnionFind(),  // groups of rings that touch
 
   // This waits until the sweep ends, since a crossing that's found later explains more.
   nesting_flaw: Flaw? = none,
@@ -78,7 +93,7 @@ fn Sweep.refuse_tangle(self, arriving: [Span], leaving: [Span], point: Point) {
 fn Sweep.leaving(self, arriving: [Span], starting: [Span], point: Point) -> List<Span> {
   var leaving = copy starting
   for span in arriving {
-    if span.right != point { leaving.push(Span { ..span, left: point }) }
+    if span.right != point { leaving.push(Span { ..span, left: point, latest: point }) }
   }
 
   leaving.sort_with((lower, upper) => lower.side_of(upper.right) > 0)
@@ -110,6 +125,12 @@ fn Sweep.find_nesting_flaw(self, below: Span?, leaving: [Span]) -> Flaw? {
   none
 }
 
+// Nothing stands between a corner and the latest one above the same floor, so that's a safe bridge.
+fn bridge_from(point: Point, below: Span?) -> Edge? {
+  floor = try below
+  if floor.is_floor { Edge { from: point, to: floor.latest } } else { none }
+}
+
 fn Sweep.visit(edit self, point: Point, starting: [Span]) {
   low = @active.partition_point(span => span.side_of(point) > 0)
   high = @active.partition_point(span => span.side_of(point) >= 0)
@@ -126,7 +147,25 @@ fn Sweep.visit(edit self, point: Point, starting: [Span]) {
     @regions[@polygon_of(span)].edges.push(span.edge_until(point))
   }
 
+  meeting = arriving + leaving
+  for span in meeting { _ = @touching.union(meeting[0].ring, span.ring) }
+  if arriving.is_empty() {
+    @tips.push(Tip { ring: leaving[0].ring, bridge: bridge_from(point, below) })
+  }
+
+  if low > 0 { @active[low - 1].latest = point }
   @active.replace_range(low, high, leaving)
+}
+
+// Rings that touch are linked already, so each group needs only the bridge of its leftmost tip.
+fn Sweep.add_bridges(edit self) {
+  var linked = Set<Int>()
+  for tip in @tips {
+    is_leftmost = linked.add(@touching.find(tip.ring))
+    if is_leftmost and tip.bridge is some(bridge) {
+      @regions[@names[tip.ring].polygon].bridges.push(bridge)
+    }
+  }
 }
 
 // Returns a region for each polygon, or fails with a flaw. Rings may touch, but only at points.
@@ -149,5 +188,6 @@ pub fn regions_of(polygons: [Polygon]) -> List<Region> {
   }
 
   if sweep.nesting_flaw is some(flaw) { fail flaw }
+  sweep.add_bridges()
   sweep.regions
 }

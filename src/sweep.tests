@@ -46,3 +46,15 @@ test "a hole has to be in its own polygon, and in no other hole" {
 test "polygons may not overlap" {
   expect verdict("{square}; 1,1 2,1 1,2") == "polygons[1] overlaps polygons[0] at [1, 1]"
 }
+
+fn bridges_of(text: Str) -> List<Text> {
+  bridges = regions_of(shape(text)).flat_map(region => region.bridges)
+  bridges.map(bridge => "{bridge.from} to {bridge.to}")
+}
+
+test "each hole gets a bridge, unless it's linked by touching" {
+  expect bridges_of("{square} / 1,1 2,1 1,2 / 5,5 6,5 5,6")
+    == ["[1, 1] to [0, 9]", "[5, 5] to [2, 1]"]
+  expect bridges_of("{square} / 1,1 2,1 1,2 / 2,1 6,5 5,6") == ["[1, 1] to [0, 9]"]
+  expect bridges_of("{square} / 3,3 9,5 5,6") == []
+}
