@@ -1,0 +1,30 @@
+// Takes polygons through each stage: sweep, bridge, clip and merge.
+import ./ears
+import ./loops
+import ./merge { CornerLimit }
+import ./pieces { Piece }
+import ./polygons { Polygon }
+import ./sweep { Region }
+
+fn pieces_of(regions: [Region], limit: CornerLimit) -> List<Piece> {
+  var pieces = List<Piece>()
+  for polygon, region in regions {
+    triangles = loops.loops_of(region).flat_map(ring => ears.triangulate(ring))
+    for corners in take merge.into_convex_pieces(triangles, limit) {
+      pieces.push(Piece { corners, polygon })
+    }
+  }
+
+  for edit piece in pieces {
+    leftmost = piece.corners.find_min_by(corner => corner) else panic("a piece has corners")
+    piece.corners.rotate_left(leftmost)
+  }
+
+  pieces.sort_by(piece => (piece.polygon, piece.corners[0], piece.corners[1]))
+  pieces
+}
+
+// Fails with a Flaw if the polygons can't be cut.
+pub fn cut(polygons: [Polygon], limit: CornerLimit) -> List<Piece> {
+  pieces_of(sweep.regions_of(polygons), limit)
+}

@@ -1,0 +1,82 @@
+import random
+import ./geometry { Point }
+import ./model
+import ./pieces { shared_edges }
+import ./shapes { point, ring, shape }
+
+// Returns whether the polygons were cut, after comparing all that happened with the model.
+fn compare_with_model(polygons: [Polygon], limit: CornerLimit) -> Bool {
+  pieces = cut(polygons, limit) catch _ {
+    expect not model.can_be_cut(polygons)
+    return false
+  }
+
+  expect model.can_be_cut(polygons)
+  model.expect_right_pieces(polygons, limit, pieces)
+  model.expect_right_neighbors(pieces, limit, shared_edges(pieces))
+  true
+}
+
+test "a picture frame is cut into four pieces" {
+  expect cut(shape("0,0 9,0 9,9 0,9 / 3,3 6,3 6,6 3,6"), 8).map(piece => piece.corners) == [
+    ring("0,0 3,3 3,6 0,9"),
+    ring("0,0 9,0 6,3 3,3"),
+    ring("0,9 3,6 6,6 9,9"),
+    ring("6,3 9,0 9,9 6,6"),
+  ]
+}
+
+test "awkward shapes follow every rule" {
+  awkward = each(
+    "0,0 1,0 2,0 3,0 3,1 3,2 3,3 2,3 1,3 0,3 0,2 0,1",
+    "0,0 7,0 7,3 0,3 / 1,1 2,1 2,2 1,2 / 3,1 4,1 4,2 3,2 / 5,1 6,1 6,2 5,2",
+    "0,0 5,0 5,5 0,5 / 1,1 2,1 2,2 1,2 / 2,2 3,2 3,3 2,3 / 3,1 4,1 4,2 3,2 / 1,3 2,3 2,4 1,4",
+    "0,0 8,0 8,8 0,8 / 4,0 8,4 4,8 0,4; 4,0 5,4 4,8 3,4",
+    "0,4 9,0 9,8 / 3,4 5,3 5,4 / 3,4 5,5 4,5",
+    "0,0 4,0 3,2 5,2 4,0 9,0 9,9 0,9",
+  )
+  expect compare_with_model(shape(awkward), each(3, 4, 5, 100))
+}
+
+test "every ring of up to five corners on a 3 by 3 grid" {
+  set_time_limit(120s)
+  size = each(3, 4, 5)
+  for number in 0..Int(9).pow(size) {
+    cells = List.filled_by(size, at => number / Int(9).pow(at) % 9)
+    _ = compare_with_model([Polygon { outline: cells.map(cell => point(cell % 3, cell / 3)) }], 4)
+  }
+}
+
+// Adds a hole, a polygon or a corner at random. On a small grid, most corners are in line with
+// others.
+fn grow(edit polygons: List<Polygon>, edit rng: random.Rng, grid: Int) {
+  (x, y) = (rng.below(grid - 1), rng.below(grid - 1))
+  small = List.filled_by(3, _ => point(x + rng.below(3), y + rng.below(3)))
+  anywhere = point(rng.below(grid + 1), rng.below(grid + 1))
+  change = rng.below(8)
+  if change == 0 { return polygons.push(Polygon { outline: small }) }
+
+  edit polygon = polygons[rng.below(polygons.size)]
+  if change <= 3 { return polygon.holes.push(small) }
+
+  hole = rng.between(-1, polygon.holes.size - 1)
+  edit corners = if hole < 0 { polygon.outline } else { polygon.holes[hole] }
+  corners.insert(rng.below(corners.size), anywhere)
+}
+
+type Grid = Int where 3 <= it <= 12
+type SmallLimit = Int where 3 <= it <= 9
+
+test "a growing shape is cut or refused just as the model says" (
+  seed: u64,
+  grid: Grid,
+  limit: SmallLimit,
+) {
+  set_time_limit(120s)
+  var rng = random.new(seed), polygons = shape("0,0 {grid},0 {grid},{grid} 0,{grid}")
+  for _ in 0..100 {
+    var grown = copy polygons
+    for _ in 0..=rng.below(2) { grow(edit grown, edit rng, grid) }
+    if compare_with_model(grown, limit) { polygons = grown }
+  }
+}

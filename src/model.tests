@@ -1,0 +1,147 @@
+// The rules in NOTES.md, written out in the slowest and plainest way. Nothing here calls the
+// program's code. It's for coordinates from 0 to 12.
+import ./geometry { Point }
+import ./pieces { Piece, SharedEdge }
+import ./polygons { Polygon }
+
+type Segment = (Point, Point)
+
+fn cross(a: Point, b: Point, c: Point) -> Int {
+  a.x * (b.y - c.y) + b.x * (c.y - a.y) + c.x * (a.y - b.y)
+}
+
+fn segments(ring: [Point]) -> List<Segment> {
+  List.filled_by(ring.size, at => (ring[at], ring[(at + 1) % ring.size])).filter(((a, b)) => a != b)
+}
+
+fn twice_area(ring: [Point]) -> Int { segments(ring).sum(((a, b)) => (a.x - b.x) * (a.y + b.y)) }
+
+fn all_rings(polygon: Polygon) -> List<List<Point>> { [polygon.outline] + polygon.holes }
+
+fn all_segments(polygons: [Polygon]) -> List<Segment> {
+  polygons.flat_map(polygon => all_rings(polygon)).flat_map(ring => segments(ring))
+}
+
+// True if the segments cross, or have more than a point in common.
+fn clash(one: Segment, other: Segment) -> Bool {
+  (a, b) = one
+  (c, d) = other
+  if cross(a, b, c) == 0 and cross(a, b, d) == 0 {
+    return max(min(a, b), min(c, d)) < min(max(a, b), max(c, d))
+  }
+
+  cross(a, b, c) * cross(a, b, d) < 0 and cross(c, d, a) * cross(c, d, b) < 0
+}
+
+const zoom = 2000
+
+fn zoomed(point: Point) -> Point { Point { x: point.x * zoom, y: point.y * zoom } }
+
+// Zoomed points just to each side of each stretch of each edge, so every enclosed area has one.
+fn probes(polygons: [Polygon]) -> List<Point> {
+  var found = List<Point>()
+  for (a, b) in all_segments(polygons) {
+    steps = (b.x - a.x).gcd(b.y - a.y)
+    (dx, dy) = ((b.x - a.x) / steps, (b.y - a.y) / steps)
+    for step in 0..steps {
+      x = (a.x + step * dx) * zoom + dx * zoom / 2
+      y = (a.y + step * dy) * zoom + dy * zoom / 2
+      found.extend([Point { x: x - dy, y: y + dx }, Point { x: x + dy, y: y - dx }])
+    }
+  }
+
+  found
+}
+
+// How many times the ring goes counterclockwise around the probe.
+fn winding(ring: [Point], probe: Point) -> Int {
+  var turns = 0
+  for at in 0..ring.size {
+    (a, b) = (zoomed(ring[at]), zoomed(ring[(at + 1) % ring.size]))
+    if a.y <= probe.y < b.y and cross(a, b, probe) > 0 { turns += 1 }
+    if b.y <= probe.y < a.y and cross(a, b, probe) < 0 { turns -= 1 }
+  }
+
+  turns
+}
+
+fn layers(polygon: Polygon, probe: Point) -> Int {
+  winding(polygon.outline, probe).abs() - polygon.holes.sum(hole => winding(hole, probe).abs())
+}
+
+pub fn can_be_cut(polygons: [Polygon]) -> Bool {
+  edges = all_segments(polygons)
+  for at, edge in edges {
+    if edges[..at].any(earlier => clash(edge, earlier)) { return false }
+  }
+
+  points = probes(polygons)
+  for ring in polygons.flat_map(polygon => all_rings(polygon)) {
+    direction = twice_area(ring).sign()
+    if direction == 0 { return false }
+    if not points.all(probe => winding(ring, probe) * direction is 0 | 1) { return false }
+  }
+
+  points.all(probe => {
+    counts = polygons.map(polygon => layers(polygon, probe))
+    counts.all(count => count >= 0) and counts.sum() <= 1
+  })
+}
+
+fn is_convex(ring: [Point]) -> Bool {
+  segments(ring).all(((a, b)) => ring.all(corner => cross(a, b, corner) >= 0))
+}
+
+fn has_edge_facing(one: [Point], other: [Point]) -> Bool {
+  segments(one).any(((a, b)) => other.all(corner => cross(a, b, corner) <= 0))
+}
+
+// The ring's corners from `first` on, without the one before `first`.
+fn path_from(ring: [Point], first: Point) -> List<Point> {
+  start = ring.find(first) else panic("the corner is in the ring")
+  List.filled_by(ring.size - 1, at => ring[(start + at) % ring.size])
+}
+
+pub fn expect_right_pieces(polygons: [Polygon], limit: Int, pieces: [Piece]) {
+  for at, piece in pieces {
+    Piece { corners, polygon } = piece
+    expect is_convex(corners) and twice_area(corners) > 0
+    expect Set.of(corners).size == corners.size and corners.size <= limit
+    originals = polygons.flat_map(given => all_rings(given).flatten())
+    expect corners.all(corner => originals.has(corner)) and 0 <= polygon < polygons.size
+    for earlier in pieces[..at] {
+      expect has_edge_facing(corners, earlier.corners) or has_edge_facing(earlier.corners, corners)
+    }
+  }
+
+  points = probes(polygons)
+  for at, polygon in polygons {
+    own = pieces.filter(piece => piece.polygon == at)
+    expect own.sum(piece => twice_area(piece.corners))
+      == twice_area(polygon.outline).abs() - polygon.holes.sum(hole => twice_area(hole).abs())
+    expect all_rings(polygon).flatten().all(corner => own.any(piece => piece.corners.has(corner)))
+    for probe in points {
+      expect own.sum(piece => winding(piece.corners, probe)) == layers(polygon, probe)
+    }
+  }
+}
+
+// Every two pieces that meet along a line are listed, and couldn't have been merged.
+pub fn expect_right_neighbors(pieces: [Piece], limit: Int, listed: [SharedEdge]) {
+  var expected = List<(Int, Int, Segment)>()
+  for left, one in pieces {
+    for right in left + 1..pieces.size {
+      other = pieces[right].corners
+      for (a, b) in segments(one.corners) {
+        if not segments(other).any(edge => clash((a, b), edge)) { continue }
+        expect segments(other).has((b, a))
+        expected.push((left, right, (a, b)))
+        joined = path_from(one.corners, b) + path_from(other, a)
+        expect joined.size > limit or not is_convex(joined)
+      }
+    }
+  }
+
+  expect listed.map(shared => (shared.left, shared.right, (shared.edge.from, shared.edge.to)))
+    == expected
+}
