@@ -1,4 +1,5 @@
-// Takes polygons through each stage: sweep, bridge, clip and merge.
+// Takes polygons through each stage: sweep, bridge, clip, merge and check.
+import ./check
 import ./ears
 import ./loops
 import ./merge { CornerLimit }
@@ -26,5 +27,12 @@ fn pieces_of(regions: [Region], limit: CornerLimit) -> List<Piece> {
 
 // Fails with a Flaw if the polygons can't be cut.
 pub fn cut(polygons: [Polygon], limit: CornerLimit) -> List<Piece> {
-  pieces_of(sweep.regions_of(polygons), limit)
+  regions = sweep.regions_of(polygons)
+  pieces = pieces_of(regions, limit)
+  boundary = regions.flat_map(region => region.edges)
+  if not check.is_right(pieces, polygons, boundary, limit) {
+    panic("the pieces failed their final check, which is a bug in this program")
+  }
+
+  pieces
 }

@@ -1,0 +1,55 @@
+// Checks a finished cut, without relying on how it was made. It's fast enough to run every time.
+import ./geometry { Edge, Point, double_area, edges_of, is_convex_corner, turn }
+import ./pieces { Piece }
+import ./polygons { Polygon }
+
+// True if the ring never turns right or doubles back, and goes around once, as a star doesn't.
+fn is_convex(ring: [Point]) -> Bool {
+  var leftward_tips = 0
+  for at, corner in ring {
+    before = ring[(at - 1).floor_mod(ring.size)]
+    after = ring[(at + 1) % ring.size]
+    if not is_convex_corner(before, corner, after) { return false }
+    if corner < before and corner < after { leftward_tips += 1 }
+  }
+
+  leftward_tips == 1
+}
+
+// True if no triangle in the fan from the first corner is turned over. That's so of any convex
+// ring, and it's what the proof that pieces don't overlap starts from.
+fn fans_out(ring: [Point]) -> Bool {
+  every at in 2..ring.size { turn(ring[0], ring[at - 1], ring[at]) >= 0 }
+}
+
+fn is_good_piece(piece: Piece, limit: Int) -> Bool {
+  3 <= piece.corners.size <= limit
+    and piece.double_area() > 0
+    and is_convex(piece.corners)
+    and fans_out(piece.corners)
+}
+
+// True if the pieces' edges pair off in opposite directions, apart from just the boundary's.
+fn fills(pieces: [Piece], boundary: [Edge]) -> Bool {
+  edges = pieces.flat_map(piece => edges_of(piece.corners)) + boundary.map(edge => edge.reversed())
+  edges.sorted() == edges.map(edge => edge.reversed()).sorted()
+}
+
+fn given_double_area(polygon: Polygon) -> i128 {
+  double_area(edges_of(polygon.outline)).abs()
+    - polygon.holes.sum(hole => double_area(edges_of(hole)).abs())
+}
+
+fn uses_only_given_corners(pieces: [Piece], polygons: [Polygon]) -> Bool {
+  given = Set.of(polygons.flat_map(polygon => polygon.outline + polygon.holes.flatten()))
+  pieces.all(piece => piece.corners.all(corner => given.has(corner)))
+}
+
+// `boundary` has the edges of all the polygons, as the sweep turned and split them.
+pub fn is_right(pieces: [Piece], polygons: [Polygon], boundary: [Edge], limit: Int) -> Bool {
+  pieces.all(piece => is_good_piece(piece, limit))
+    and pieces.sum(piece => piece.double_area())
+      == polygons.sum(polygon => given_double_area(polygon))
+    and uses_only_given_corners(pieces, polygons)
+    and fills(pieces, boundary)
+}

@@ -1,0 +1,26 @@
+import ./shapes { ring, shape }
+
+fn accepts(outline: Str, pieces: Str, limit: Int = 8) -> Bool {
+  proposed = pieces.split(';').map(corners => Piece { corners: ring(corners), polygon: 0 })
+  is_right(proposed, shape(outline), edges_of(ring(outline)), limit)
+}
+
+const square = "0,0 2,0 2,2 0,2"
+
+test "a right cut passes" {
+  expect accepts(square, square, limit: 4)
+  expect accepts(square, "0,0 2,0 2,2; 0,0 2,2 0,2", limit: 3)
+}
+
+test "too many corners, a dent, a star and a flat piece don't" {
+  expect not accepts(square, square, limit: 3)
+  expect not accepts("4,1 8,0 4,9 0,0", "4,1 8,0 4,9 0,0")
+  expect not is_convex(ring("0,3 5,0 3,5 1,0 6,3"))
+  expect not accepts("0,0 1,0 2,0 0,2", "0,0 2,0 0,2; 0,0 1,0 2,0")
+}
+
+test "nor do a gap, an overlap with the right area, and a new corner" {
+  expect not accepts(square, "0,0 2,0 2,2")
+  expect not accepts(square, "0,0 2,0 2,2; 0,0 2,0 0,2")
+  expect not accepts(square, "0,0 2,0 1,1; 2,0 2,2 1,1; 2,2 0,2 1,1; 0,2 0,0 1,1")
+}
