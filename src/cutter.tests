@@ -1,5 +1,4 @@
 import random
-import ./geometry { Point }
 import ./model
 import ./pieces { shared_edges }
 import ./shapes { point, ring, shape }
