@@ -5,6 +5,7 @@ import json
 import system
 import ./cutter
 import ./document
+import ./drawing
 import ./merge { CornerLimit }
 import ./polygons { Flaw }
 
@@ -15,13 +16,27 @@ import ./polygons { Flaw }
 data Options {
   file: cli.FileOrDash?,
   max_corners: CornerLimit = 8,  // the most corners that a piece may have
+  svg: cli.File?,                // also save a drawing of the pieces
 }
 
-Options is cli.Cli { file as "FILE", max_corners as "-m --max-corners N" }
+Options is cli.Cli {
+  file as "FILE", max_corners as "-m --max-corners N", svg as "--svg OUT"
+}
+
+data WouldOverwriteInput {}
 
 fn run(options: Options) {
+  if (options.file?.path(), options.svg) is (some(input), some(svg))
+      and io.is_same_file(input, svg.path()) {
+    fail WouldOverwriteInput {}
+  }
+
   source = io.reader_or_stdin(options.file?.path()).read_all()
   pieces = cutter.cut(document.read_polygons(source), options.max_corners)
+  if options.svg is some(svg) {
+    io.save_or_print(svg.path(), add => add(drawing.draw(pieces)))
+  }
+
   io.write_stdout(document.result_json(pieces))
 }
 
@@ -35,6 +50,7 @@ fn main() -> u8 {
     return match e {
       Flaw(flaw) => report(1, flaw.message())
       json.Error(mistake) => report(1, "{mistake}")
+      WouldOverwriteInput(_) => report(2, "--svg names the input file")
       io.Error(failure) => report(2, "{failure}")
     }
   }

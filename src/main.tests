@@ -1,5 +1,5 @@
 // These tests run the real main on a simulated machine.
-import server/scenarios { CommandResult, run_command }
+import server/scenarios { CommandResult, read_file, run_command }
 
 const arrow = `{"polygons": [{"outline": [[0,0], [3,1], [7,0], [3,4]]}]}`
 
@@ -95,5 +95,21 @@ test "a bad option or a missing file exits with 2" with scenarios {
     expect run_command("x") == refusal(2, `"x": no such file or folder`)
     expect run_command("arrow.json -m 2")
       == refusal(2, "--max-corners must be at least 3 (see --help)")
+  })
+}
+
+test "--svg saves a drawing as well" with scenarios {
+  with_tool(() => {
+    expect run_command("arrow.json --svg out.svg") == CommandResult { stdout: arrow_pieces }
+    expect read_file("out.svg")?.count("<polygon") == 2
+  })
+}
+
+test "a drawing never replaces the input, and isn't made for bad input" with scenarios {
+  with_tool(() => {
+    expect run_command("arrow.json --svg ./arrow.json") == refusal(2, "--svg names the input file")
+    expect read_file("arrow.json") == arrow
+    expect run_command("--svg out.svg", input: with_outline("")).exit_code == 1
+    expect read_file("out.svg") is none
   })
 }

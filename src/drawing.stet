@@ -1,0 +1,90 @@
+// Draws the pieces as an SVG picture. This is the only place where a coordinate is rounded.
+import markup
+import ./geometry { Edge, Point, edges_of }
+import ./pieces { Piece, SharedEdge, shared_edges }
+
+// In pixels. The longer side of the shape is drawn at `extent`.
+const extent = 800.0
+const margin = 20.0
+
+const colors: List<Text> = [
+  "#f6bd60", "#84c5b4", "#f4978e", "#8fb8de", "#c9b1e0", "#bcd979", "#f7d6c4",
+]
+
+// Scales the shape to fit, since a viewer's floats can't hold large coordinates.
+data View { low: Point, high: Point }
+
+fn View.around(corners: [Point]) -> View {
+  first = corners.first() else Point { x: 0, y: 0 }
+  var view = View { low: first, high: first }
+  for corner in corners {
+    view.low = Point { x: min(view.low.x, corner.x), y: min(view.low.y, corner.y) }
+    view.high = Point { x: max(view.high.x, corner.x), y: max(view.high.y, corner.y) }
+  }
+
+  view
+}
+
+fn View.pixels(self, length: Int) -> F64 {
+  F64(length) * extent / F64(max(max(@high.x - @low.x, @high.y - @low.y), 1))
+}
+
+// In SVG, the y axis points down.
+fn View.place(self, point: Point) -> Text {
+  x = margin + @pixels(point.x - @low.x)
+  y = margin + @pixels(@high.y - point.y)
+  "{x.to_fixed(2)},{y.to_fixed(2)}"
+}
+
+fn View.path(self, edges: [Edge]) -> Text {
+  edges.map(edge => "M{@place(edge.from)}L{@place(edge.to)}").join("")
+}
+
+// Returns a position in `colors` for each piece, taking them in turn but passing over any that an
+// earlier neighbor has. If the neighbors have them all, the line between them has to do.
+fn choose_colors(piece_count: Size, shared: [SharedEdge]) -> List<Int> {
+  var earlier = List.filled(piece_count, List<Int>()), chosen = List<Int>()
+  for edge in shared { earlier[edge.right].push(edge.left) }
+  for at, neighbors in earlier {
+    choices = List.filled_by(colors.size, step => (at + step) % colors.size)
+    chosen.push(
+      choices.first_where(color => neighbors.all(other => chosen[other] != color)) else choices[0]
+    )
+  }
+
+  chosen
+}
+
+// Shared edges are thin and the original edges are thick. Pointing at a piece shows its number.
+pub fn draw(pieces: [Piece]) -> Text {
+  view = View.around(pieces.flat_map(piece => piece.corners))
+  shared = shared_edges(pieces)
+  cuts = shared.map(found => found.edge)
+  inner = Set.of(cuts + cuts.map(edge => edge.reversed()))
+  boundary = pieces.flat_map(piece => edges_of(piece.corners)).filter(edge => not inner.has(edge))
+
+  var shapes = List<Html>()
+  for at, color in choose_colors(pieces.size, shared) {
+    points = pieces[at].corners.map(corner => view.place(corner)).join(" ")
+    shapes.push(
+      "<polygon points='{points}' fill='{colors[color]}'><title>piece {at}</title></polygon>\n"
+    )
+  }
+
+  width = (view.pixels(view.high.x - view.low.x) + 2.0 * margin).ceil()
+  height = (view.pixels(view.high.y - view.low.y) + 2.0 * margin).ceil()
+
+  // With many pieces, lines of the usual width would hide them.
+  line = min(1.0, 30.0 / F64(pieces.size + 1).sqrt())
+  picture: Html = """
+    <svg xmlns='http://www.w3.org/2000/svg' width='{width}' height='{height}' viewBox='0 0 {width} {height}'>
+    <rect width='{width}' height='{height}' fill='#ffffff'/>
+    {shapes}<g fill='none' stroke-linecap='round'>
+    <path d='{view.path(cuts)}' stroke='#5c6470' stroke-width='{line.to_fixed(3)}'/>
+    <path d='{view.path(boundary)}' stroke='#1d232b' stroke-width='{(2.5 * line).to_fixed(3)}'/>
+    </g>
+    </svg>
+
+    """
+  picture.text()
+}

@@ -1,0 +1,26 @@
+import ./cutter
+import ./shapes { shape }
+
+fn picture_of(text: Str) -> Text { draw(cutter.cut(shape(text), 8)) }
+
+test "a shape is scaled to fit with y upward, wherever it is" {
+  picture =
+    picture_of(each("0,0 4,0 0,2", "-900000000000000,-7 -899999999999992,-7 -900000000000000,-3"))
+  expect picture.contains("viewBox='0 0 840 440'")
+  expect picture.contains("<polygon points='20.00,420.00 820.00,420.00 20.00,20.00'")
+}
+
+test "each piece, shared edge and original edge is drawn once" {
+  lines = picture_of("0,0 4,1 8,0 4,8").lines()
+  expect lines.count(line => line.starts_with("<polygon")) == 2
+  paths = lines.filter(line => line.starts_with("<path"))
+  expect paths.map(path => path.count("M")) == [1, 4]
+  expect paths[0].contains("'M420.00,720.00L420.00,20.00'")
+}
+
+test "a piece passes over its neighbor's color" {
+  edge = Edge { from: Point { x: 0, y: 0 }, to: Point { x: 1, y: 0 } }
+  expect choose_colors(8, [SharedEdge { left: 0, right: 7, edge }]) == [0, 1, 2, 3, 4, 5, 6, 1]
+}
+
+test "no pieces make a blank picture" { expect draw([]).contains("viewBox='0 0 40 40'") }
