@@ -1,6 +1,6 @@
 // Draws the pieces as an SVG picture. This is the only place where a coordinate is rounded.
 import markup
-import ./geometry { Edge, Point, edges_of }
+import ./geometry { Bounds, Edge, Point, edges_of, origin }
 import ./pieces { Piece, SharedEdge, shared_edges }
 
 // In pixels. The longer side of the shape is drawn at `extent`.
@@ -12,27 +12,16 @@ const colors: List<Text> = [
 ]
 
 // Scales the shape to fit, since a viewer's floats can't hold large coordinates.
-data View { low: Point, high: Point }
-
-fn View.around(corners: [Point]) -> View {
-  first = corners.first() else Point { x: 0, y: 0 }
-  var view = View { low: first, high: first }
-  for corner in corners {
-    view.low = Point { x: min(view.low.x, corner.x), y: min(view.low.y, corner.y) }
-    view.high = Point { x: max(view.high.x, corner.x), y: max(view.high.y, corner.y) }
-  }
-
-  view
-}
+data View { bounds: Bounds }
 
 fn View.pixels(self, length: Int) -> F64 {
-  F64(length) * extent / F64(max(max(@high.x - @low.x, @high.y - @low.y), 1))
+  F64(length) * extent / F64(max(max(@bounds.width(), @bounds.height()), 1))
 }
 
 // In SVG, the y axis points down.
 fn View.place(self, point: Point) -> Text {
-  x = margin + @pixels(point.x - @low.x)
-  y = margin + @pixels(@high.y - point.y)
+  x = margin + @pixels(point.x - @bounds.low.x)
+  y = margin + @pixels(@bounds.high.y - point.y)
   "{x.to_fixed(2)},{y.to_fixed(2)}"
 }
 
@@ -57,7 +46,9 @@ fn choose_colors(piece_count: Size, shared: [SharedEdge]) -> List<Int> {
 
 // Shared edges are thin and the original edges are thick. Pointing at a piece shows its number.
 pub fn draw(pieces: [Piece]) -> Text {
-  view = View.around(pieces.flat_map(piece => piece.corners))
+  bounds = Bounds.around(pieces.flat_map(piece => piece.corners))
+    else Bounds { low: origin, high: origin }
+  view = View { bounds }
   shared = shared_edges(pieces)
   cuts = shared.map(found => found.edge)
   inner = Set.of(cuts + cuts.map(edge => edge.reversed()))
@@ -71,8 +62,8 @@ pub fn draw(pieces: [Piece]) -> Text {
     )
   }
 
-  width = (view.pixels(view.high.x - view.low.x) + 2.0 * margin).ceil()
-  height = (view.pixels(view.high.y - view.low.y) + 2.0 * margin).ceil()
+  width = (view.pixels(bounds.width()) + 2.0 * margin).ceil()
+  height = (view.pixels(bounds.height()) + 2.0 * margin).ceil()
 
   // With many pieces, lines of the usual width would hide them.
   line = min(1.0, 30.0 / F64(pieces.size + 1).sqrt())

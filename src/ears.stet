@@ -1,6 +1,7 @@
 // Cuts one ring into triangles by clipping ears. An ear is a corner that turns left, and whose
 // triangle with its two neighbors holds no other corner.
-import ./geometry { Edge, Point, turn }
+import ./geometry { Bounds, Edge, Point, turn }
+import ./point_tree { PointTree }
 
 // Its corners run counterclockwise.
 pub data Triangle { a: Point, b: Point, c: Point }
@@ -14,6 +15,17 @@ fn Triangle.is_blocked_by(self, point: Point) -> Bool {
     and turn(@a, @b, point) >= 0
     and turn(@b, @c, point) >= 0
     and turn(@c, @a, point) >= 0
+}
+
+fn Triangle.is_blocked(self, dents: PointTree) -> Bool {
+  around = Bounds.around([@a, @b, @c]) else panic("a triangle has corners")
+  dents.any(
+    bounds => bounds.meets(around)
+      and bounds.reaches_left_of(@a, @b)
+      and bounds.reaches_left_of(@b, @c)
+      and bounds.reaches_left_of(@c, @a),
+    dent => @is_blocked_by(dent),
+  )
 }
 
 // A corner's neighbors among the corners that remain, as positions in the ring.
@@ -61,13 +73,14 @@ pub fn triangulate(ring: [Point]) -> List<Triangle> {
     }
   }
 
+  dent_tree = PointTree(dents)
   var triangles = List<Triangle>()
   while triangles.size < ring.size - 2 {
     Candidate { corner, neighbors, .. } =
       candidates.pop(comes_first) else panic("every ring has an ear")
     if remaining[corner] != neighbors { continue }
     triangle = triangle_at(ring, corner, neighbors)
-    if dents.any(dent => triangle.is_blocked_by(dent)) { continue }
+    if triangle.is_blocked(dent_tree) { continue }
 
     triangles.push(triangle)
     remaining[corner] = none

@@ -44,8 +44,40 @@ pub fn edges_of(ring: [Point]) -> List<Edge> {
   List.filled_by(ring.size, at => Edge { from: ring[at], to: ring[(at + 1) % ring.size] })
 }
 
-const origin = Point { x: 0, y: 0 }
+pub const origin = Point { x: 0, y: 0 }
 
 // Returns twice the area that the edges enclose, which is always a whole number. It's negative if
 // they run clockwise.
 pub fn double_area(edges: [Edge]) -> i128 { edges.sum(edge => turn(origin, edge.from, edge.to)) }
+
+// An upright rectangle, which includes its sides.
+pub data Bounds { low: Point, high: Point }
+
+// Returns none if there are no points.
+pub fn Bounds.around(points: [Point]) -> Bounds? {
+  first = try points.first()
+  var low = first, high = first
+  for point in points {
+    low = Point { x: min(low.x, point.x), y: min(low.y, point.y) }
+    high = Point { x: max(high.x, point.x), y: max(high.y, point.y) }
+  }
+
+  Bounds { low, high }
+}
+
+pub fn Bounds.width(self) -> Int { @high.x - @low.x }
+pub fn Bounds.height(self) -> Int { @high.y - @low.y }
+
+pub fn Bounds.meets(self, other: Bounds) -> Bool {
+  @low.x <= other.high.x
+    and other.low.x <= @high.x
+    and @low.y <= other.high.y
+    and other.low.y <= @high.y
+}
+
+// True if some part is on the line from a to b, or to its left.
+pub fn Bounds.reaches_left_of(self, a: Point, b: Point) -> Bool {
+  x = if b.y > a.y { @low.x } else { @high.x }
+  y = if b.x > a.x { @high.y } else { @low.y }
+  turn(a, b, Point { x, y }) >= 0
+}

@@ -1,0 +1,118 @@
+#!/usr/bin/env python3
+"""Cuts large shapes with the built program, and checks each answer with exact arithmetic.
+
+An argument sets the number of corners in each shape.
+"""
+import json
+import math
+import os
+import random
+import subprocess
+import sys
+import time
+
+FAR = 999_999_999_999_999
+
+
+def polar(radius, angle):
+    return [round(radius * math.cos(angle)), round(radius * math.sin(angle))]
+
+
+def circle(count):
+    return [[polar(FAR, math.tau * i / count) for i in range(count)]]
+
+
+def sunburst(count):
+    return [[polar(random.uniform(0.2, 1) * FAR, math.tau * i / count) for i in range(count)]]
+
+
+def spiral(count):
+    def arm(offset):
+        return [polar((i + offset) * 1000, i * math.tau / 40) for i in range(count // 2)]
+
+    return [arm(80) + arm(60)[::-1]]
+
+
+def comb(count):
+    """A vertical line through it cuts half of the edges."""
+    teeth = count // 4
+    ring = [[4 * teeth, 2 * teeth - 1], [4 * teeth, 0]]
+    for y in range(0, 2 * teeth, 2):
+        tip = random.randrange(2 * teeth)
+        ring += [[3 * teeth, y], [tip, y], [tip, y + 1], [3 * teeth, y + 1]]
+    return [ring]
+
+
+def line(count):
+    """All but one of its corners are in a line."""
+    return [[[i, i] for i in range(count - 1)] + [[0, count]]]
+
+
+def with_holes(count, hole_at):
+    side = math.isqrt(count // 4)
+    edge = 1000 * side
+    holes = [hole_at(x, y) for x in range(0, edge, 1000) for y in range(0, edge, 1000)]
+    return [[[0, 0], [edge, 0], [edge, edge], [0, edge]]] + holes
+
+
+def pillars(count):
+    square = [(250, 250), (750, 250), (750, 750), (250, 750)]
+    return with_holes(count, lambda x, y: [[x + dx, y + dy] for dx, dy in square])
+
+
+def rocks(count):
+    def rock(x, y):
+        x, y = x + random.randint(260, 740), y + random.randint(260, 740)
+        corners = [polar(random.randint(120, 250), (i + random.random() * 0.8) * math.tau / 4) for i in range(4)]
+        return [[x + dx, y + dy] for dx, dy in corners]
+
+    return with_holes(count, rock)
+
+
+SHAPES = [circle, sunburst, spiral, comb, line, pillars, rocks]
+
+
+def edges(ring):
+    return zip(ring, ring[1:] + ring[:1])
+
+
+def double_area(ring):
+    return sum(a[0] * b[1] - a[1] * b[0] for a, b in edges(ring))
+
+
+def check(rings, answer):
+    pieces = [piece["corners"] for piece in answer["pieces"]]
+    areas = [double_area(piece) for piece in pieces]
+    assert min(areas) > 0
+    assert sum(areas) == abs(double_area(rings[0])) - sum(abs(double_area(hole)) for hole in rings[1:])
+    assert {tuple(p) for piece in pieces for p in piece} == {tuple(p) for ring in rings for p in ring}
+    for piece in pieces:
+        assert len(piece) <= 8
+        for (ax, ay), (bx, by) in edges(piece):
+            assert all((bx - ax) * (y - ay) >= (by - ay) * (x - ax) for x, y in piece)
+
+    # Each shared edge but one for each hole separates two parts.
+    assert len(answer["shared_edges"]) == len(pieces) - 1 + len(rings) - 1
+
+
+def as_input(rings):
+    return json.dumps({"polygons": [{"outline": rings[0], "holes": rings[1:]}]}).encode()
+
+
+def main():
+    count = int(sys.argv[1]) if sys.argv[1:] else 100_000
+    random.seed(1)
+    for shape in SHAPES:
+        rings = shape(count)
+        source = as_input(rings)
+        start = time.monotonic()
+        command = [os.environ["PROGRAM"], "--svg", "out.svg"]
+        output = subprocess.run(command, input=source, stdout=subprocess.PIPE, check=True).stdout
+        seconds = time.monotonic() - start
+        answer = json.loads(output)
+        check(rings, answer)
+        print(f"{shape.__name__}: {len(answer['pieces'])} pieces in {seconds:.1f} s", flush=True)
+
+
+if __name__ == "__main__":
+    main()
