@@ -1,8 +1,9 @@
-// Takes polygons through each stage: sweep, bridge, clip, merge and check.
+// Takes polygons through each stage: sweep, bridge, clip, flip, merge and check.
 import ./check
 import ./ears
 import ./loops
 import ./merge { CornerLimit }
+import ./mesh { Mesh }
 import ./pieces { Piece }
 import ./polygons { Polygon }
 import ./sweep { Region }
@@ -10,8 +11,9 @@ import ./sweep { Region }
 fn pieces_of(regions: [Region], limit: CornerLimit) -> List<Piece> {
   var pieces = List<Piece>()
   for polygon, region in regions {
-    triangles = loops.loops_of(region).flat_map(ring => ears.triangulate(ring))
-    for corners in take merge.into_convex_pieces(triangles, limit) {
+    var mesh = Mesh(loops.loops_of(region).flat_map(ring => ears.triangulate(ring)))
+    mesh.shorten_diagonals()
+    for corners in take merge.into_convex_pieces(mesh, limit) {
       pieces.push(Piece { corners, polygon })
     }
   }

@@ -3,7 +3,7 @@ import ./shapes { ring }
 
 // Returns the pieces in a fixed order, each starting from its leftmost corner.
 fn merged(outline: Str, limit: CornerLimit) -> List<List<Point>> {
-  var pieces = into_convex_pieces(ears.triangulate(ring(outline)), limit)
+  var pieces = into_convex_pieces(Mesh(ears.triangulate(ring(outline))), limit)
   for edit piece in pieces {
     piece.rotate_left(piece.find_min_by(corner => corner) else 0)
   }

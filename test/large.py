@@ -60,6 +60,13 @@ def pillars(count):
     return with_holes(count, lambda x, y: [[x + dx, y + dy] for dx, dy in square])
 
 
+def colonnade(count):
+    """Two rows of holes, with a long corridor between them."""
+    top = 4 * (count // 8) + 2
+    holes = [[[x, y], [x + 2, y], [x + 2, y + 2], [x, y + 2]] for x in (2, 6) for y in range(2, top, 4)]
+    return [[[0, 0], [10, 0], [10, top], [0, top]]] + holes
+
+
 def rocks(count):
     def rock(x, y):
         x, y = x + random.randint(260, 740), y + random.randint(260, 740)
@@ -69,7 +76,7 @@ def rocks(count):
     return with_holes(count, rock)
 
 
-SHAPES = [circle, sunburst, spiral, comb, line, pillars, rocks]
+SHAPES = [circle, sunburst, spiral, comb, line, pillars, colonnade, rocks]
 
 
 def edges(ring):
