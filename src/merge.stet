@@ -89,15 +89,19 @@ fn Merger.into_pieces(take self) -> List<List<Point>> {
   pieces
 }
 
-// Returns each piece's corners, counterclockwise. One pass leaves no two pieces that could still be
-// merged, since a merge never narrows a corner or shrinks a piece.
-pub fn into_convex_pieces(mesh: Mesh, limit: CornerLimit) -> List<List<Point>> {
+// One pass leaves no two pieces that could still be merged, since a merge never narrows a corner or
+// shrinks a piece.
+fn merge_in_order(mesh: Mesh, diagonals: [Diagonal], limit: CornerLimit) -> List<List<Point>> {
   var merger = Merger(mesh)
-
-  // Removing the longest diagonals first gives rounder pieces.
-  for diagonal in diagonals_of(mesh).sorted_by(diagonal => -diagonal.length_squared) {
-    merger.remove_if_allowed(diagonal, limit)
-  }
-
+  for diagonal in diagonals { merger.remove_if_allowed(diagonal, limit) }
   merger.into_pieces()
+}
+
+// Returns each piece's corners, counterclockwise. Removing the longest diagonals first does best
+// among dents and holes, but along a curve it strands small triangles, so both orders are tried.
+pub fn into_convex_pieces(mesh: Mesh, limit: CornerLimit) -> List<List<Point>> {
+  diagonals = diagonals_of(mesh).sorted_by(diagonal => -diagonal.length_squared)
+  longest_first = merge_in_order(mesh, diagonals, limit)
+  shortest_first = merge_in_order(mesh, diagonals.reversed(), limit)
+  if shortest_first.size < longest_first.size { shortest_first } else { longest_first }
 }

@@ -30,3 +30,9 @@ test "a straight corner is kept, and counts toward the limit" {
   expect merged("0,0 2,0 4,0 2,3", 4) == [ring("0,0 2,0 4,0 2,3")]
   expect merged("0,0 2,0 4,0 2,3", 3) == [ring("0,0 2,0 2,3"), ring("2,0 4,0 2,3")]
 }
+
+test "a curve gets fewer pieces than from removing its longest diagonals first" {
+  mesh = Mesh(ears.triangulate(List.filled_by(200, x => Point { x, y: x * x })))
+  longest_first = diagonals_of(mesh).sorted_by(diagonal => -diagonal.length_squared)
+  expect into_convex_pieces(mesh, 8).size < merge_in_order(mesh, longest_first, 8).size
+}
