@@ -9,26 +9,27 @@ pub type PointTree { points: List<Point>, bounds: List<Bounds?> }
 
 pub fn PointTree.new(take points: List<Point>) -> PointTree {
   var tree = PointTree { points, bounds: [] }
-  tree.arrange(1, 0, tree.points.size)
+  tree.arrange(1, 0, tree.points.size, by_x: true)
   tree
 }
 
-fn PointTree.arrange(edit self, node: Int, from: Int, to: Int) {
+// The axes take turns. Always halving the longer side would leave the two walls of a corridor in
+// every node, and a thin triangle between them would then visit them all.
+fn PointTree.arrange(edit self, node: Int, from: Int, to: Int, by_x: Bool) {
   @bounds.grow_to(node + 1, none)
   bounds = Bounds.around(@points[from..to]) else return
   @bounds[node] = bounds
   if to - from <= leaf_size { return }
 
   middle = (from + to) / 2
-  is_wide = bounds.width() >= bounds.height()
-  sorted.select_nth(edit @points[from..to], middle - from, (a, b) => if is_wide {
+  sorted.select_nth(edit @points[from..to], middle - from, (a, b) => if by_x {
     a < b
   } else {
     (a.y, a.x) < (b.y, b.x)
   })
 
-  @arrange(2 * node, from, middle)
-  @arrange(2 * node + 1, middle, to)
+  @arrange(2 * node, from, middle, not by_x)
+  @arrange(2 * node + 1, middle, to, not by_x)
 }
 
 // True if any point matches. `may_hold` has to be true of all bounds that hold a point that does.
