@@ -1,4 +1,5 @@
 // Checks a finished cut, without relying on how it was made. It's fast enough to run every time.
+import ./coverage { Spot }
 import ./geometry { Edge, Point, double_area, edges_of, is_convex_corner, turn }
 import ./pieces { Piece }
 import ./polygons { Polygon }
@@ -19,6 +20,8 @@ fn is_convex(ring: [Point]) -> Bool {
 // True if no triangle in the fan from the first corner is turned over. That's so of any convex
 // ring, and it's what the proof that pieces don't overlap starts from.
 fn fans_out(ring: [Point]) -> Bool {
+  claim result == coverage.is_fan(ring)
+
   every at in 2..ring.size { turn(ring[0], ring[at - 1], ring[at]) >= 0 }
 }
 
@@ -31,6 +34,8 @@ fn is_good_piece(piece: Piece, limit: Int) -> Bool {
 
 // True if the pieces' edges pair off in opposite directions, apart from just the boundary's.
 fn fills(pieces: [Piece], boundary: [Edge]) -> Bool {
+  claim if result { coverage.edges_pair_off(pieces, boundary) }
+
   edges = pieces.flat_map(piece => edges_of(piece.corners)) + boundary.map(edge => edge.reversed())
   edges.sorted() == edges.map(edge => edge.reversed()).sorted()
 }
@@ -47,6 +52,12 @@ fn uses_only_given_corners(pieces: [Piece], polygons: [Polygon]) -> Bool {
 
 // `boundary` has the edges of all the polygons, as the sweep turned and split them.
 pub fn is_right(pieces: [Piece], polygons: [Polygon], boundary: [Edge], limit: Int) -> Bool {
+  claim every spot: Spot {
+    if result { coverage.is_covered_rightly(pieces, boundary, spot) }
+  } by {
+    if result { coverage.fans_that_pair_off_cover(pieces, boundary, spot) }
+  }
+
   pieces.all(piece => is_good_piece(piece, limit))
     and pieces.sum(piece => piece.double_area())
       == polygons.sum(polygon => given_double_area(polygon))

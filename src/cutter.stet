@@ -1,6 +1,8 @@
 // Takes polygons through each stage: sweep, bridge, clip, flip, merge and check.
 import ./check
+import ./coverage { Spot, is_covered_rightly }
 import ./ears
+import ./geometry { Edge }
 import ./loops
 import ./merge { CornerLimit }
 import ./mesh { Mesh }
@@ -27,11 +29,29 @@ fn pieces_of(regions: [Region], limit: CornerLimit) -> List<Piece> {
   pieces
 }
 
+fn boundary_of(regions: [Region]) -> List<Edge> { regions.flat_map(region => region.edges) }
+
 // Fails with a Flaw if the polygons can't be cut.
 pub fn cut(polygons: [Polygon], limit: CornerLimit) -> List<Piece> {
+  // No gap, no overlap, and nothing outside.
+  claim if succeeds {
+    every spot: Spot {
+      is_covered_rightly(result, boundary_of(sweep.regions_of(polygons)), spot)
+    }
+  }
+
+  // The other rules that the final check tests. An edit that skips it can't be released.
+  claim if succeeds {
+    check.is_right(result, polygons, boundary_of(sweep.regions_of(polygons)), limit)
+  }
+
+  claim if succeeds {
+    every piece in result { 3 <= piece.corners.size <= limit and piece.double_area() > 0 }
+  }
+
   regions = sweep.regions_of(polygons)
   pieces = pieces_of(regions, limit)
-  boundary = regions.flat_map(region => region.edges)
+  boundary = boundary_of(regions)
   if not check.is_right(pieces, polygons, boundary, limit) {
     panic("the pieces failed their final check, which is a bug in this program")
   }

@@ -27,9 +27,17 @@ pub fn Edge.length_squared(self) -> i128 {
   width * width + height * height
 }
 
+// The shoelace formula for a triangle.
+pub spec fn exact_turn(a: Point, b: Point, c: Point) -> Int {
+  a.x * b.y - b.x * a.y + b.x * c.y - c.x * b.y + c.x * a.y - a.x * c.y
+}
+
 // Returns twice the area of the triangle. It's positive if the path a, b, c turns left, negative if
 // it turns right, and zero if the three are in a line.
 pub fn turn(a: Point, b: Point, c: Point) -> i128 {
+  claim never panics
+  claim result == exact_turn(a, b, c)
+
   i128(b.x - a.x) * (c.y - a.y) - i128(b.y - a.y) * (c.x - a.x)
 }
 
@@ -39,8 +47,15 @@ pub fn is_convex_corner(before: Point, corner: Point, after: Point) -> Bool {
   bend > 0 or (bend == 0 and (before < corner < after or after < corner < before))
 }
 
+pub spec fn ring_edges(ring: [Point]) -> [Edge] {
+  range_list(0, ring.size)
+    .map(at => Edge { from: ring[at], to: ring[if at + 1 < ring.size { at + 1 } else { 0 }] })
+}
+
 // Returns the edges of a closed ring of corners, in order.
 pub fn edges_of(ring: [Point]) -> List<Edge> {
+  claim result == ring_edges(ring)
+
   List.filled_by(ring.size, at => Edge { from: ring[at], to: ring[(at + 1) % ring.size] })
 }
 
