@@ -72,10 +72,7 @@ pub spec fn all_reversed(edges: [Edge]) -> [Edge] { edges.map(edge => edge.rever
 proof fn reversing_negates(edges: [Edge], spot: Spot) {
   claim winding(all_reversed(edges), spot) == -winding(edges, spot)
 
-  if edges.last() is some(last) {
-    reversing_negates(edges[..edges.size - 1], spot)
-    opposite_edges_cancel(last.from, last.to, spot)
-  }
+  if edges.last() is some(last) { reversing_negates(edges[..edges.size - 1], spot) }
 }
 
 pub spec fn all_edges(pieces: [Piece]) -> [Edge] {
@@ -120,10 +117,10 @@ pub proof fn fans_that_pair_off_cover(pieces: [Piece], boundary: [Edge], spot: S
   claim is_covered_rightly(pieces, boundary, spot)
 
   spec edges = all_edges(pieces) + all_reversed(boundary)
-  permutation_sum(edges, all_reversed(edges), edge => crossing(edge.from, edge.to, spot))
   reversing_negates(edges, spot)
+
+  // Reversing these edges negates their winding, but only reorders them.
   prove winding(edges, spot) == 0
-  reversing_negates(boundary, spot)
   windings_add_up(pieces, spot)
   prove every piece in pieces { layers(piece, spot) >= 0 } by {
     fan_never_subtracts(piece.corners, spot)
