@@ -79,3 +79,40 @@ test "a growing shape is cut or refused just as the model says" (
     if compare_with_model(grown, limit) { polygons = grown }
   }
 }
+
+// Square holes on some of a chessboard's dark squares, which touch at their corners.
+fn chessboard(seed: u64) -> List<Polygon> {
+  var rng = random.new(seed), board = shape("0,0 10,0 10,10 0,10")
+  density = rng.float()
+  for x in 1..9 {
+    for y in 1..9 {
+      if (x + y) % 2 == 0 and rng.chance(density) {
+        board[0].holes.push(ring("{x},{y} {x + 1},{y} {x + 1},{y + 1} {x},{y + 1}"))
+      }
+    }
+  }
+
+  board
+}
+
+test "holes that touch may close off parts of a tile map" (seed: u64, limit: SmallLimit) {
+  expect compare_with_model(chessboard(seed), limit)
+}
+
+// Stretches the board to the whole range of coordinates.
+fn enlarged(corners: [geometry.Point]) -> List<geometry.Point> {
+  corners.map(
+    corner => point((corner.x - 5) * 199_999_999_999_999, (corner.y - 5) * 199_999_999_999_999)
+  )
+}
+
+test "a shape is cut the same way at the largest size" (seed: u64) {
+  small = chessboard(seed)
+  large = Polygon {
+    outline: enlarged(small[0].outline),
+    holes: small[0].holes.map(hole => enlarged(hole)),
+  }
+
+  expect cut([large], 8).map(piece => piece.corners)
+    == cut(small, 8).map(piece => enlarged(piece.corners))
+}
