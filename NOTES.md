@@ -15,3 +15,17 @@
 5. Every corner of a piece is one of my original corners.
 6. The shared edges are exactly the edges that two pieces have in common.
 7. A shape that can't be cut is refused with a reason, and never cut wrongly.
+
+## Other rules
+- A corner that's repeated at once, or repeated at the end to close the ring, counts once. A ring
+  needs three corners after that.
+- Where a corner touches the middle of another edge, it becomes a corner of the pieces along that edge.
+- A ring may touch itself at a point, but may not cross itself there.
+- Pieces of different polygons are never merged, and never share an edge.
+- Pieces are listed by polygon, and then by their corners, which start from the leftmost (the lowest
+  of those, in a tie). Shared edges are listed by their pieces.
+- A list of no polygons gives no pieces. An unknown field, or a number such as 1.0, is refused.
+- Only one flaw is reported, and then nothing is printed or drawn.
+- `--svg` replaces an existing file, unless it's the FILE that's being read.
+- The drawing is 800 pixels on its longer side, plus a margin. Original edges are thick, and shared
+  edges are thin.
