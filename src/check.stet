@@ -1,8 +1,9 @@
 // Checks a finished cut, without relying on how it was made. It's fast enough to run every time.
-import ./coverage { Spot }
+import ./coverage
 import ./geometry { Edge, Point, double_area, edges_of, is_convex_corner, turn }
 import ./pieces { Piece }
 import ./polygons { Polygon }
+import ./spots { Spot }
 
 // True if the ring never turns right or doubles back, and goes around once, as a star doesn't.
 fn is_convex(ring: [Point]) -> Bool {

@@ -2,17 +2,7 @@
 // prove it. Nothing here runs.
 import ./geometry { Edge, Point, exact_turn, ring_edges }
 import ./pieces { Piece }
-
-// The point (x / scale, y / scale), so it needn't have whole coordinates.
-pub spec data Spot { x: Int, y: Int, scale: Int }
-
-spec fn right_of(point: Point, spot: Spot) -> Int { point.x * spot.scale - spot.x }
-spec fn above(point: Point, spot: Spot) -> Int { point.y * spot.scale - spot.y }
-
-// Positive if the spot is to the left of the line from a to b.
-spec fn side(a: Point, b: Point, spot: Spot) -> Int {
-  right_of(a, spot) * above(b, spot) - above(a, spot) * right_of(b, spot)
-}
+import ./spots { Spot, above, side }
 
 // 1 if the edge passes upward on the spot's right, -1 if it passes downward there, and otherwise 0.
 spec fn crossing(a: Point, b: Point, spot: Spot) -> Int {

@@ -1,6 +1,6 @@
 // Takes polygons through each stage: sweep, bridge, clip, flip, merge and check.
 import ./check
-import ./coverage { Spot, is_covered_rightly }
+import ./coverage { is_covered_rightly }
 import ./ears
 import ./geometry { Edge }
 import ./loops
@@ -8,6 +8,7 @@ import ./merge { CornerLimit }
 import ./mesh { Mesh }
 import ./pieces { Piece }
 import ./polygons { Polygon }
+import ./spots { Spot }
 import ./sweep { Region }
 
 fn pieces_of(regions: [Region], limit: CornerLimit) -> List<Piece> {

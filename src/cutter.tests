@@ -5,8 +5,9 @@ import ./shapes { point, ring, shape }
 
 // Returns whether the polygons were cut, after comparing all that happened with the model.
 fn compare_with_model(polygons: [Polygon], limit: CornerLimit) -> Bool {
-  pieces = cut(polygons, limit) catch _ {
+  pieces = cut(polygons, limit) catch flaw {
     expect not model.can_be_cut(polygons)
+    expect model.has_flaw(polygons, flaw)
     return false
   }
 

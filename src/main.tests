@@ -70,7 +70,7 @@ test "bad input is refused with a reason" with scenarios {
     for (input, message) in [
       (
         with_outline("[0,0], [4,4], [4,0], [0,4]"),
-        "polygons[0].outline crosses itself near [0, 4]",
+        "polygons[0].outline crosses itself near [2, 2]",
       ),
       (with_outline("[0,0], [4,4]"), "polygons[0].outline needs at least 3 corners"),
       (with_outline("[0,0.5]"), `"polygons[0].outline[0][1]": must be a whole number`),

@@ -2,7 +2,7 @@
 // program's code. It's for coordinates from 0 to 12.
 import ./geometry { Point }
 import ./pieces { Piece, SharedEdge }
-import ./polygons { Polygon }
+import ./polygons { Flaw, Polygon, RingName }
 
 type Segment = (Point, Point)
 
@@ -144,4 +144,80 @@ pub fn expect_right_neighbors(pieces: [Piece], limit: Int, listed: [SharedEdge])
 
   expect listed.map(shared => (shared.left, shared.right, (shared.edge.from, shared.edge.to)))
     == expected
+}
+
+fn ring_named(polygons: [Polygon], name: RingName) -> List<Point> {
+  match name.hole {
+    some(hole) => polygons[name.polygon].holes[hole]
+    none => polygons[name.polygon].outline
+  }
+}
+
+// Each pair of an edge of one ring and a different edge of the other, which may be the same ring.
+fn edge_pairs(polygons: [Polygon], one: RingName, other: RingName) -> List<(Segment, Segment)> {
+  var pairs = List<(Segment, Segment)>()
+  for i, first in segments(ring_named(polygons, one)) {
+    for j, second in segments(ring_named(polygons, other)) {
+      if one != other or i != j { pairs.push((first, second)) }
+    }
+  }
+
+  pairs
+}
+
+// True if the segments cross, within half a unit of the point along each axis.
+fn cross_near(one: Segment, other: Segment, point: Point) -> Bool {
+  (a, b) = one
+  (c, d) = other
+  (from_a, from_b) = (cross(c, d, a), cross(c, d, b))
+  if from_a * from_b >= 0 or cross(a, b, c) * cross(a, b, d) >= 0 { return false }
+
+  scale = from_a - from_b
+  2 * (from_a * b.x - from_b * a.x - point.x * scale).abs() <= scale.abs()
+    and 2 * (from_a * b.y - from_b * a.y - point.y * scale).abs() <= scale.abs()
+}
+
+fn run_along_from(one: Segment, other: Segment, point: Point) -> Bool {
+  (a, b) = one
+  (c, d) = other
+  cross(a, b, c) == 0 and clash(one, other) and point == max(min(a, b), min(c, d))
+}
+
+// Zoomed points just around a corner, with one between each two edges that meet there.
+fn probes_around(polygons: [Polygon], corner: Point) -> List<Point> {
+  var found = List<Point>()
+  for (a, b) in all_segments(polygons) {
+    if cross(a, b, corner) != 0 or not (min(a, b) <= corner <= max(a, b)) { continue }
+    steps = (b.x - a.x).gcd(b.y - a.y)
+    (dx, dy) = ((b.x - a.x) / steps, (b.y - a.y) / steps)
+    for along in [-zoom / 4, zoom / 4] {
+      (x, y) = (corner.x * zoom + dx * along, corner.y * zoom + dy * along)
+      found.extend([Point { x: x - dy, y: y + dx }, Point { x: x + dy, y: y - dx }])
+    }
+  }
+
+  found
+}
+
+// A ring that only touches itself at a corner goes around everything there once or not at all.
+fn crosses_itself_at(ring: [Point], corner: Point) -> Bool {
+  around = probes_around([Polygon { outline: ring }], corner)
+  Set.of(around.map(probe => winding(ring, probe))).size > 2
+}
+
+// True if the rings that the flaw names really have that flaw, at the place that it gives.
+pub fn has_flaw(polygons: [Polygon], flaw: Flaw) -> Bool {
+  match flaw {
+    :too_few_corners(ring) => segments(ring_named(polygons, ring)).size < 3
+    :crossing(one, other, near) => edge_pairs(polygons, one, other)
+        .any(((first, second)) => cross_near(first, second, near))
+      or (one == other and crosses_itself_at(ring_named(polygons, one), near))
+    :edges_overlap(one, other, from) =>
+      edge_pairs(polygons, one, other).any(((first, second)) => run_along_from(first, second, from))
+    :stray_hole(polygon, at) =>
+      probes_around(polygons, at).any(probe => layers(polygons[polygon], probe) < 0)
+    :polygons_overlap(one, other, at) => one != other
+      and probes_around(polygons, at)
+        .any(probe => layers(polygons[one], probe) > 0 and layers(polygons[other], probe) > 0)
+  }
 }

@@ -2,6 +2,7 @@
 // flaws and a bridge for each hole. Corners with the same x are visited from the bottom up, as if
 // the line were tilted a little, so a vertical edge needs no special case.
 import graph { UnionFind }
+import ./crossings { crossing_of }
 import ./geometry { Edge, Point, edges_of, turn }
 import ./polygons { Flaw, Polygon, Ring, RingName, rings_of }
 
@@ -23,9 +24,7 @@ data Span {
 // Positive if the point is above the span's line, and negative if it's below.
 fn Span.side_of(self, point: Point) -> i128 { turn(@left, @right, point).sign() }
 
-fn Span.separates_ends_of(self, other: Span) -> Bool {
-  @side_of(other.left) * @side_of(other.right) < 0
-}
+fn Span.segment(self) -> Edge { Edge { from: @left, to: @right } }
 
 fn Span.edge_until(self, point: Point) -> Edge {
   if @is_floor { Edge { from: @left, to: point } } else { Edge { from: point, to: @left } }
@@ -67,11 +66,9 @@ fn Sweep.crossing(self, one: Span, other: Span, near: Point) -> Flaw {
 }
 
 // Two spans that cross are always next to each other at some corner before they do.
-fn Sweep.refuse_crossing(self, lower: Span?, upper: Span?, point: Point) {
+fn Sweep.refuse_crossing(self, lower: Span?, upper: Span?) {
   (some(one), some(other)) = (lower, upper) else return
-  if one.separates_ends_of(other) and other.separates_ends_of(one) {
-    fail @crossing(one, other, point)
-  }
+  if crossing_of(one.segment(), other.segment()) is some(near) { fail @crossing(one, other, near) }
 }
 
 // Refuses what shows only where more than two spans meet. Both lists are from bottom to top.
@@ -139,8 +136,8 @@ fn Sweep.visit(edit self, point: Point, starting: [Span]) {
   arriving = copy @active[low..high]
   leaving = @leaving(arriving, starting, point)
 
-  @refuse_crossing(below, leaving.first() else above, point)
-  @refuse_crossing(leaving.last(), above, point)
+  @refuse_crossing(below, leaving.first() else above)
+  @refuse_crossing(leaving.last(), above)
   @nesting_flaw = @nesting_flaw else @find_nesting_flaw(below, leaving)
 
   for span in arriving {

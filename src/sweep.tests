@@ -21,10 +21,23 @@ test "an edge is split where a corner touches it" {
 }
 
 test "rings may not cross, even at a corner" {
-  expect verdict("0,0 4,4 4,0 0,4") == "polygons[0].outline crosses itself near [0, 4]"
+  expect verdict("0,0 4,4 4,0 0,4") == "polygons[0].outline crosses itself near [2, 2]"
   expect verdict("0,0 2,2 5,5 5,0 2,2 0,4") == "polygons[0].outline crosses itself near [2, 2]"
   expect verdict("{square} / 5,5 12,5 5,7")
-    == "polygons[0].holes[0] crosses polygons[0].outline near [9, 0]"
+    == "polygons[0].holes[0] crosses polygons[0].outline near [9, 5]"
+}
+
+test "a crossing is placed where the edges meet, however far that is from their ends" {
+  expect verdict("0,0 1000,0 1000,1000 0,1000 / 990,900 1010,900 1010,910 990,910")
+    == "polygons[0].holes[0] crosses polygons[0].outline near [1000, 900]"
+}
+
+test "a crossing is rounded to the nearest whole point, even at the largest coordinates" {
+  expect verdict("0,0 10,7 10,0 0,2") == "polygons[0].outline crosses itself near [2, 2]"
+
+  far = 999_999_999_999_999
+  expect verdict("-{far},-{far} {far},{far} {far},-{far} -{far},0")
+    == "polygons[0].outline crosses itself near [-333333333333333, -333333333333333]"
 }
 
 test "edges may not run along each other" {
