@@ -3,6 +3,7 @@ import ./coverage
 import ./geometry { Edge, Point, double_area, edges_of, is_convex_corner, turn }
 import ./pieces { Piece }
 import ./polygons { Polygon }
+import ./rules { is_original, polygon_area, ring_area }
 import ./spots { Spot }
 
 // True if the ring never turns right or doubles back, and goes around once, as a star doesn't.
@@ -41,12 +42,33 @@ fn fills(pieces: [Piece], boundary: [Edge]) -> Bool {
   edges.sorted() == edges.map(edge => edge.reversed()).sorted()
 }
 
-fn given_double_area(polygon: Polygon) -> i128 {
-  double_area(edges_of(polygon.outline)).abs()
-    - polygon.holes.sum(hole => double_area(edges_of(hole)).abs())
+fn area_of(ring: [Point]) -> i128 {
+  claim result == ring_area(ring)
+
+  double_area(edges_of(ring))
+}
+
+fn given_area(polygon: Polygon) -> i128 {
+  claim result == polygon_area(polygon)
+
+  area_of(polygon.outline).abs() - polygon.holes.sum(hole => area_of(hole).abs())
+}
+
+fn has_given_area(pieces: [Piece], polygons: [Polygon]) -> Bool {
+  claim if result {
+    pieces.sum(piece => ring_area(piece.corners)) == polygons.sum(polygon => polygon_area(polygon))
+  }
+
+  pieces.sum(piece => piece.double_area()) == polygons.sum(polygon => given_area(polygon))
 }
 
 fn uses_only_given_corners(pieces: [Piece], polygons: [Polygon]) -> Bool {
+  claim if result {
+    every piece in pieces {
+      every corner in piece.corners { is_original(corner, polygons) }
+    }
+  }
+
   given = Set.of(polygons.flat_map(polygon => polygon.outline + polygon.holes.flatten()))
   pieces.all(piece => piece.corners.all(corner => given.has(corner)))
 }
@@ -60,8 +82,7 @@ pub fn is_right(pieces: [Piece], polygons: [Polygon], boundary: [Edge], limit: I
   }
 
   pieces.all(piece => is_good_piece(piece, limit))
-    and pieces.sum(piece => piece.double_area())
-      == polygons.sum(polygon => given_double_area(polygon))
+    and has_given_area(pieces, polygons)
     and uses_only_given_corners(pieces, polygons)
     and fills(pieces, boundary)
 }

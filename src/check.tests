@@ -24,3 +24,9 @@ test "nor do a gap, an overlap with the right area, and a new corner" {
   expect not accepts(square, "0,0 2,0 2,2; 0,0 2,0 0,2")
   expect not accepts(square, "0,0 2,0 1,1; 2,0 2,2 1,1; 2,2 0,2 1,1; 0,2 0,0 1,1")
 }
+
+test "the areas have to be the same, and neither more nor less" {
+  pieces = [Piece { corners: ring(square), polygon: 0 }]
+  expect has_given_area(pieces, shape("0,0 0,5 2,0 / 0,0 1,2 1,0"))
+  expect not has_given_area(pieces, shape(each("0,0 7,0 0,1", "0,0 9,0 0,1")))
+}

@@ -8,6 +8,7 @@ import ./merge { CornerLimit }
 import ./mesh { Mesh }
 import ./pieces { Piece }
 import ./polygons { Polygon }
+import ./rules { is_original, polygon_area, ring_area }
 import ./spots { Spot }
 import ./sweep { Region }
 
@@ -46,8 +47,23 @@ pub fn cut(polygons: [Polygon], limit: CornerLimit) -> List<Piece> {
     check.is_right(result, polygons, boundary_of(sweep.regions_of(polygons)), limit)
   }
 
+  // No piece is flat or over the limit.
   claim if succeeds {
-    every piece in result { 3 <= piece.corners.size <= limit and piece.double_area() > 0 }
+    every piece in result {
+      3 <= piece.corners.size <= limit and ring_area(piece.corners) > 0
+    }
+  }
+
+  // Every corner is one of the given ones.
+  claim if succeeds {
+    every piece in result {
+      every corner in piece.corners { is_original(corner, polygons) }
+    }
+  }
+
+  // The areas add up exactly to the original's.
+  claim if succeeds {
+    result.sum(piece => ring_area(piece.corners)) == polygons.sum(polygon => polygon_area(polygon))
   }
 
   regions = sweep.regions_of(polygons)

@@ -1,10 +1,15 @@
 // The pieces that polygons are cut into, and the edges that they share.
 import ./geometry { Edge, Point, double_area, edges_of }
+import ./rules { ring_area }
 
 // The corners run counterclockwise from the leftmost. `polygon` is a position in the input.
 pub data Piece { corners: List<Point>, polygon: Int }
 
-pub fn Piece.double_area(self) -> i128 { double_area(edges_of(@corners)) }
+pub fn Piece.double_area(self) -> i128 {
+  claim result == ring_area(@corners)
+
+  double_area(edges_of(@corners))
+}
 
 // `left` and `right` are the positions of the pieces on each side of the edge.
 pub data SharedEdge { left: Int, right: Int, edge: Edge }
