@@ -1,37 +1,14 @@
 // Checks a finished cut, without relying on how it was made. It's fast enough to run every time.
+import ./convex { is_convex }
 import ./coverage
-import ./geometry { Edge, Point, double_area, edges_of, is_convex_corner, turn }
+import ./geometry { Edge, Point, double_area, edges_of }
 import ./pieces { Piece }
 import ./polygons { Polygon }
 import ./rules { is_original, polygon_area, ring_area }
 import ./spots { Spot }
 
-// True if the ring never turns right or doubles back, and goes around once, as a star doesn't.
-fn is_convex(ring: [Point]) -> Bool {
-  var leftward_tips = 0
-  for at, corner in ring {
-    before = ring[(at - 1).floor_mod(ring.size)]
-    after = ring[(at + 1) % ring.size]
-    if not is_convex_corner(before, corner, after) { return false }
-    if corner < before and corner < after { leftward_tips += 1 }
-  }
-
-  leftward_tips == 1
-}
-
-// True if no triangle in the fan from the first corner is turned over. That's so of any convex
-// ring, and it's what the proof that pieces don't overlap starts from.
-fn fans_out(ring: [Point]) -> Bool {
-  claim result == coverage.is_fan(ring)
-
-  every at in 2..ring.size { turn(ring[0], ring[at - 1], ring[at]) >= 0 }
-}
-
 fn is_good_piece(piece: Piece, limit: Int) -> Bool {
-  3 <= piece.corners.size <= limit
-    and piece.double_area() > 0
-    and is_convex(piece.corners)
-    and fans_out(piece.corners)
+  3 <= piece.corners.size <= limit and piece.double_area() > 0 and is_convex(piece.corners)
 }
 
 // True if the pieces' edges pair off in opposite directions, apart from just the boundary's.

@@ -14,15 +14,16 @@ test "a right cut passes" {
 
 test "too many corners, a dent, a star and a flat piece don't" {
   expect not accepts(square, square, limit: 3)
-  expect not accepts("4,1 8,0 4,9 0,0", "4,1 8,0 4,9 0,0")
-  expect not is_convex(ring("0,3 5,0 3,5 1,0 6,3"))
+  expect not accepts("0,0 4,1 8,0 4,9", "0,0 4,1 8,0 4,9")
+  expect not accepts("0,0 4,1 8,0 8,9 0,9", "0,0 4,1 8,0 8,9 0,9")
+  expect not accepts("0,3 5,0 3,5 1,0 6,3", "0,3 5,0 3,5 1,0 6,3")
   expect not accepts("0,0 1,0 2,0 0,2", "0,0 2,0 0,2; 0,0 1,0 2,0")
 }
 
 test "nor do a gap, an overlap with the right area, and a new corner" {
   expect not accepts(square, "0,0 2,0 2,2")
   expect not accepts(square, "0,0 2,0 2,2; 0,0 2,0 0,2")
-  expect not accepts(square, "0,0 2,0 1,1; 2,0 2,2 1,1; 2,2 0,2 1,1; 0,2 0,0 1,1")
+  expect not accepts(square, "0,0 2,0 1,1; 1,1 2,0 2,2; 0,2 1,1 2,2; 0,0 1,1 0,2")
 }
 
 test "the areas have to be the same, and neither more nor less" {

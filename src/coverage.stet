@@ -2,6 +2,7 @@
 // prove it. Nothing here runs.
 import ./geometry { Edge, Point, exact_turn, ring_edges }
 import ./pieces { Piece }
+import ./rules { has_no_dent }
 import ./spots { Spot, above, side }
 
 // 1 if the edge passes upward on the spot's right, -1 if it passes downward there, and otherwise 0.
@@ -15,11 +16,6 @@ spec fn crossing(a: Point, b: Point, spot: Spot) -> Int {
 // A spot that's right on an edge counts as being just to its right, or else just above it.
 pub spec fn winding(edges: [Edge], spot: Spot) -> Int {
   edges.sum(edge => crossing(edge.from, edge.to, spot))
-}
-
-// True if no triangle in the fan from the first corner is turned over, as in any convex ring.
-pub spec fn is_fan(ring: [Point]) -> Bool {
-  every at in 2..ring.size { exact_turn(ring[0], ring[at - 1], ring[at]) >= 0 }
 }
 
 proof fn opposite_edges_cancel(a: Point, b: Point, spot: Spot) {
@@ -38,20 +34,22 @@ proof fn triangle_never_subtracts(a: Point, b: Point, c: Point, spot: Spot) {
   prove above(a, spot) * bc + above(b, spot) * ca + above(c, spot) * ab == 0
 }
 
-// The first `count` edges of a fan, closed by a diagonal, are a sum of triangles.
+// The first `count` edges of a convex ring, closed by a diagonal, are a fan of triangles.
 proof fn part_of_fan_never_subtracts(ring: [Point], count: Int, spot: Spot) {
-  require is_fan(ring), 0 <= count < ring.size
+  require has_no_dent(ring), 0 <= count < ring.size
   claim winding(ring_edges(ring)[..count], spot) + crossing(ring[count], ring[0], spot) >= 0
 
   if count > 0 {
     part_of_fan_never_subtracts(ring, count - 1, spot)
+    prove ring_edges(ring)[count - 1] == Edge { from: ring[count - 1], to: ring[count] }
+    prove exact_turn(ring[count - 1], ring[count], ring[0]) >= 0
     triangle_never_subtracts(ring[0], ring[count - 1], ring[count], spot)
     opposite_edges_cancel(ring[0], ring[count - 1], spot)
   }
 }
 
 pub proof fn fan_never_subtracts(ring: [Point], spot: Spot) {
-  require is_fan(ring), ring.size > 0
+  require has_no_dent(ring), ring.size > 0
   claim winding(ring_edges(ring), spot) >= 0
 
   part_of_fan_never_subtracts(ring, ring.size - 1, spot)
@@ -102,7 +100,7 @@ proof fn count_follows_sum(pieces: [Piece], spot: Spot) {
 }
 
 pub proof fn fans_that_pair_off_cover(pieces: [Piece], boundary: [Edge], spot: Spot) {
-  require every piece in pieces { piece.corners.size > 0 and is_fan(piece.corners) }
+  require every piece in pieces { piece.corners.size > 0 and has_no_dent(piece.corners) }
   require edges_pair_off(pieces, boundary)
   claim is_covered_rightly(pieces, boundary, spot)
 

@@ -8,7 +8,7 @@ import ./merge { CornerLimit }
 import ./mesh { Mesh }
 import ./pieces { Piece }
 import ./polygons { Polygon }
-import ./rules { is_original, polygon_area, ring_area }
+import ./rules { has_no_dent, is_original, polygon_area, ring_area }
 import ./spots { Spot }
 import ./sweep { Region }
 
@@ -45,6 +45,11 @@ pub fn cut(polygons: [Polygon], limit: CornerLimit) -> List<Piece> {
   // The other rules that the final check tests. An edit that skips it can't be released.
   claim if succeeds {
     check.is_right(result, polygons, boundary_of(sweep.regions_of(polygons)), limit)
+  }
+
+  // No piece has a dent.
+  claim if succeeds {
+    every piece in result { has_no_dent(piece.corners) }
   }
 
   // No piece is flat or over the limit.
