@@ -1,28 +1,49 @@
 // Checks a finished cut, without relying on how it was made. It's fast enough to run every time.
 import ./convex { is_convex }
 import ./coverage
-import ./geometry { Edge, Point, double_area, edges_of }
-import ./pieces { Piece }
+import ./geometry { Edge, edges_of }
+import ./pieces { Piece, pieces_from }
 import ./polygons { Polygon }
-import ./rules { is_original, polygon_area, ring_area }
+import ./rules { depth, is_original, laps, polygon_area, ring_area }
 import ./spots { Spot }
+import ./sweep { Outside }
+import ./walls { area_of, walls_of }
 
 fn is_good_piece(piece: Piece, limit: Int) -> Bool {
   3 <= piece.corners.size <= limit and piece.double_area() > 0 and is_convex(piece.corners)
 }
 
-// True if the pieces' edges pair off in opposite directions, apart from just the boundary's.
-fn fills(pieces: [Piece], boundary: [Edge]) -> Bool {
-  claim if result { coverage.edges_pair_off(pieces, boundary) }
+fn pair_off(edges: [Edge]) -> Bool {
+  claim if result { coverage.pair_off(edges) }
 
-  edges = pieces.flat_map(piece => edges_of(piece.corners)) + boundary.map(edge => edge.reversed())
-  edges.sorted() == edges.map(edge => edge.reversed()).sorted()
+  rightward = edges.filter(edge => edge.from < edge.to)
+  leftward = edges.filter(edge => edge.to < edge.from)
+  rightward.sorted() == leftward.map(edge => edge.reversed()).sorted()
 }
 
-fn area_of(ring: [Point]) -> i128 {
-  claim result == ring_area(ring)
+// True if the pieces' edges pair off in opposite directions, apart from just the polygon's own.
+fn fills(pieces: [Piece], polygon: Polygon, outside: Outside) -> Bool {
+  proved require every piece in pieces { ring_area(piece.corners) > 0 }
+  claim every spot: Spot {
+    if result {
+      pieces.sum(piece => laps(piece.corners, spot)) == depth(polygon, spot)
+    }
+  }
 
-  double_area(edges_of(ring))
+  walls = walls_of(polygon, outside)
+  edges = pieces.flat_map(piece => edges_of(piece.corners)) + walls.map(wall => wall.reversed())
+  prove edges == coverage.all_edges(pieces) + coverage.all_reversed(walls)
+  if not pair_off(edges) { return false }
+
+  prove every spot: Spot {
+    pieces.sum(piece => laps(piece.corners, spot)) == depth(polygon, spot)
+  } by {
+    coverage.pairs_cancel(edges, spot)
+    coverage.reversing_negates(walls, spot)
+    coverage.laps_add_up(pieces, spot)
+  }
+
+  true
 }
 
 fn given_area(polygon: Polygon) -> i128 {
@@ -31,12 +52,37 @@ fn given_area(polygon: Polygon) -> i128 {
   area_of(polygon.outline).abs() - polygon.holes.sum(hole => area_of(hole).abs())
 }
 
-fn has_given_area(pieces: [Piece], polygons: [Polygon]) -> Bool {
+fn has_given_area(pieces: [Piece], polygon: Polygon) -> Bool {
   claim if result {
-    pieces.sum(piece => ring_area(piece.corners)) == polygons.sum(polygon => polygon_area(polygon))
+    pieces.sum(piece => ring_area(piece.corners)) == polygon_area(polygon)
   }
 
-  pieces.sum(piece => piece.double_area()) == polygons.sum(polygon => given_area(polygon))
+  pieces.sum(piece => piece.double_area()) == given_area(polygon)
+}
+
+// True if the pieces have the polygon's area, and are just where it is.
+spec fn make_up(pieces: [Piece], polygon: Polygon) -> Bool {
+  pieces.sum(piece => ring_area(piece.corners)) == polygon_area(polygon) and every spot: Spot {
+    pieces.sum(piece => laps(piece.corners, spot)) == depth(polygon, spot)
+  }
+}
+
+fn make_up_each_polygon(pieces: [Piece], polygons: [Polygon], outside: Outside) -> Bool {
+  proved require every piece in pieces { ring_area(piece.corners) > 0 }
+  claim if result {
+    every number, polygon in polygons { make_up(pieces_from(pieces, number), polygon) }
+  }
+
+  groups = pieces.group_by(piece => piece.polygon)
+  for number, polygon in polygons {
+    invariant every done in 0..number { make_up(pieces_from(pieces, done), polygons[done]) }
+
+    own = groups.get(number) else return false
+    prove own == pieces_from(pieces, number)
+    if not has_given_area(own, polygon) or not fills(own, polygon, outside) { return false }
+  }
+
+  true
 }
 
 fn uses_only_given_corners(pieces: [Piece], polygons: [Polygon]) -> Bool {
@@ -50,16 +96,8 @@ fn uses_only_given_corners(pieces: [Piece], polygons: [Polygon]) -> Bool {
   pieces.all(piece => piece.corners.all(corner => given.has(corner)))
 }
 
-// `boundary` has the edges of all the polygons, as the sweep turned and split them.
-pub fn is_right(pieces: [Piece], polygons: [Polygon], boundary: [Edge], limit: Int) -> Bool {
-  claim every spot: Spot {
-    if result { coverage.is_covered_rightly(pieces, boundary, spot) }
-  } by {
-    if result { coverage.fans_that_pair_off_cover(pieces, boundary, spot) }
-  }
-
-  pieces.all(piece => is_good_piece(piece, limit))
-    and has_given_area(pieces, polygons)
+pub fn is_right(pieces: [Piece], polygons: [Polygon], outside: Outside, limit: Int) -> Bool {
+  pieces.all(piece => is_good_piece(piece, limit) and 0 <= piece.polygon < polygons.size)
     and uses_only_given_corners(pieces, polygons)
-    and fills(pieces, boundary)
+    and make_up_each_polygon(pieces, polygons, outside)
 }

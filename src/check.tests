@@ -2,7 +2,7 @@ import ./shapes { ring, shape }
 
 fn accepts(outline: Str, pieces: Str, limit: Int = 8) -> Bool {
   proposed = pieces.split(';').map(corners => Piece { corners: ring(corners), polygon: 0 })
-  is_right(proposed, shape(outline), edges_of(ring(outline)), limit)
+  is_right(proposed, shape(outline), Outside {}, limit)
 }
 
 const square = "0,0 2,0 2,2 0,2"
@@ -28,6 +28,36 @@ test "nor do a gap, an overlap with the right area, and a new corner" {
 
 test "the areas have to be the same, and neither more nor less" {
   pieces = [Piece { corners: ring(square), polygon: 0 }]
-  expect has_given_area(pieces, shape("0,0 0,5 2,0 / 0,0 1,2 1,0"))
-  expect not has_given_area(pieces, shape(each("0,0 7,0 0,1", "0,0 9,0 0,1")))
+  expect has_given_area(pieces, shape("0,0 0,5 2,0 / 0,0 1,2 1,0")[0])
+  expect not has_given_area(pieces, shape(each("0,0 7,0 0,1", "0,0 9,0 0,1"))[0])
+}
+
+// Each piece is written as its polygon's number, a colon and its corners.
+fn numbered(pieces: Str) -> List<Piece> {
+  pieces.split(';').map(piece => {
+    (number, some(corners)) = piece.cut(':') else panic("expected a colon")
+    Piece {
+      corners: ring(corners),
+      polygon: number.trim().to_int() else panic("expected a number"),
+    }
+  })
+}
+
+test "each piece has to name its own polygon, even if the areas are the same" {
+  twins = shape("0,0 1,0 0,1; 5,0 6,0 5,1")
+  (one, other) = (each(-1..=2), each(-1..=2))
+  expect is_right(numbered("{one}: 0,0 1,0 0,1; {other}: 5,0 6,0 5,1"), twins, Outside {}, 8)
+    == (one == 0 and other == 1)
+}
+
+test "an edge may be split only at a corner that's on it" {
+  touching = shape("0,0 4,0 0,4; 1,-2 3,-2 2,0")
+  outside = sweep.survey(touching).outside
+  pieces = numbered("0: 0,0 2,0 4,0 0,4; 1: 1,-2 3,-2 2,0")
+  expect is_right(pieces, touching, outside, 8)
+  expect not is_right(pieces, touching, Outside {}, 8)
+
+  var misleading = Outside {}
+  misleading.facing[edges_of(ring(square))[0]] = ring("1,-1")
+  expect not fills(numbered("0: 0,0 1,-1 2,0 2,2 0,2"), shape(square)[0], misleading)
 }

@@ -1,16 +1,15 @@
 // Takes polygons through each stage: sweep, bridge, clip, flip, merge and check.
 import ./check
-import ./coverage { is_covered_rightly }
+import ./coverage
 import ./ears
-import ./geometry { Edge }
 import ./loops
 import ./merge { CornerLimit }
 import ./mesh { Mesh }
-import ./pieces { Piece }
+import ./pieces { Piece, pieces_from }
 import ./polygons { Polygon }
-import ./rules { has_no_dent, is_original, polygon_area, ring_area }
+import ./rules { depth, has_no_dent, is_original, laps, polygon_area, ring_area }
 import ./spots { Spot }
-import ./sweep { Region }
+import ./sweep { Region, Survey }
 
 fn pieces_of(regions: [Region], limit: CornerLimit) -> List<Piece> {
   var pieces = List<Piece>()
@@ -31,20 +30,27 @@ fn pieces_of(regions: [Region], limit: CornerLimit) -> List<Piece> {
   pieces
 }
 
-fn boundary_of(regions: [Region]) -> List<Edge> { regions.flat_map(region => region.edges) }
-
 // Fails with a Flaw if the polygons can't be cut.
 pub fn cut(polygons: [Polygon], limit: CornerLimit) -> List<Piece> {
-  // No gap, no overlap, and nothing outside.
+  // Each piece names one of the given polygons.
   claim if succeeds {
-    every spot: Spot {
-      is_covered_rightly(result, boundary_of(sweep.regions_of(polygons)), spot)
+    every piece in result { 0 <= piece.polygon < polygons.size }
+  }
+
+  // A polygon's pieces go around just the spots that are inside its outline and outside its holes.
+  claim if succeeds {
+    every number, polygon in polygons {
+      every spot: Spot {
+        pieces_from(result, number).sum(piece => laps(piece.corners, spot)) == depth(polygon, spot)
+      }
     }
   }
 
-  // The other rules that the final check tests. An edit that skips it can't be released.
+  // No piece counts as negative, so one can't make up for another that's out of place.
   claim if succeeds {
-    check.is_right(result, polygons, boundary_of(sweep.regions_of(polygons)), limit)
+    every piece in result {
+      every spot: Spot { laps(piece.corners, spot) >= 0 }
+    }
   }
 
   // No piece has a dent.
@@ -66,17 +72,29 @@ pub fn cut(polygons: [Polygon], limit: CornerLimit) -> List<Piece> {
     }
   }
 
-  // The areas add up exactly to the original's.
+  // The areas add up exactly to the original's, for each polygon and in all.
+  claim if succeeds {
+    every number, polygon in polygons {
+      pieces_from(result, number).sum(piece => ring_area(piece.corners)) == polygon_area(polygon)
+    }
+  }
+
   claim if succeeds {
     result.sum(piece => ring_area(piece.corners)) == polygons.sum(polygon => polygon_area(polygon))
   }
 
-  regions = sweep.regions_of(polygons)
+  Survey { regions, outside } = sweep.survey(polygons)
   pieces = pieces_of(regions, limit)
-  boundary = boundary_of(regions)
-  if not check.is_right(pieces, polygons, boundary, limit) {
+  if not check.is_right(pieces, polygons, outside, limit) {
     panic("the pieces failed their final check, which is a bug in this program")
   }
 
+  prove every piece in pieces {
+    every spot: Spot { laps(piece.corners, spot) >= 0 }
+  } by {
+    coverage.fan_never_subtracts(piece.corners, spot)
+  }
+
+  proof coverage.areas_add_up(pieces, polygons)
   pieces
 }

@@ -2,6 +2,7 @@ import random
 import ./model
 import ./pieces { shared_edges }
 import ./shapes { point, ring, shape }
+import ./geometry
 
 // Returns whether the polygons were cut, after comparing all that happened with the model.
 fn compare_with_model(polygons: [Polygon], limit: CornerLimit) -> Bool {

@@ -59,6 +59,18 @@ pub fn edges_of(ring: [Point]) -> List<Edge> {
   List.filled_by(ring.size, at => Edge { from: ring[at], to: ring[(at + 1) % ring.size] })
 }
 
+pub spec fn path_edges(path: [Point]) -> [Edge] {
+  range_list(1, path.size).map(at => Edge { from: path[at - 1], to: path[at] })
+}
+
+// Returns the edges of a path that isn't closed, in order.
+pub fn steps_of(path: [Point]) -> List<Edge> {
+  require path.size > 0
+  claim result == path_edges(path)
+
+  List.filled_by(path.size - 1, at => Edge { from: path[at], to: path[at + 1] })
+}
+
 pub const origin = Point { x: 0, y: 0 }
 
 // Returns twice the area that the edges enclose, which is always a whole number. It's negative if

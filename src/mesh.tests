@@ -4,7 +4,7 @@ import ./shapes { point, shape }
 import ./sweep
 
 fn shortened(text: Str) -> Mesh {
-  [ring] = loops.loops_of(sweep.regions_of(shape(text))[0]) else panic("there's one loop")
+  [ring] = loops.loops_of(sweep.survey(shape(text)).regions[0]) else panic("there's one loop")
   var mesh = Mesh(ears.triangulate(ring))
   mesh.shorten_diagonals()
   mesh
@@ -17,7 +17,7 @@ fn has_edge(mesh: Mesh, from: Point, to: Point) -> Bool {
 const two_posts = "0,0 7,0 7,30 0,30 / 1,1 2,1 2,2 / 1,28 2,28 2,29 / 4,1 5,1 5,2 / 4,28 5,28 5,29"
 
 test "a long bridge gives way to a short diagonal" {
-  bridges = sweep.regions_of(shape(two_posts))[0].bridges
+  bridges = sweep.survey(shape(two_posts)).regions[0].bridges
   expect bridges.has(Edge { from: point(4, 1), to: point(2, 29) })
   expect not has_edge(shortened(two_posts), point(4, 1), point(2, 29))
 }

@@ -11,6 +11,10 @@ pub fn Piece.double_area(self) -> i128 {
   double_area(edges_of(@corners))
 }
 
+pub spec fn pieces_from(pieces: [Piece], polygon: Int) -> [Piece] {
+  pieces.filter(piece => piece.polygon == polygon)
+}
+
 // `left` and `right` are the positions of the pieces on each side of the edge.
 pub data SharedEdge { left: Int, right: Int, edge: Edge }
 

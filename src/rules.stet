@@ -1,7 +1,8 @@
 // What the rules in NOTES.md mean, in terms of the given polygons. Nothing here runs, and nothing
 // here calls the code that it judges.
-import ./geometry { Point, exact_turn, ring_edges }
+import ./geometry { Edge, Point, exact_turn, ring_edges }
 import ./polygons { Polygon }
+import ./spots { Spot, winding }
 
 // Twice the ring's area, by the shoelace formula. It's negative if the ring runs clockwise.
 pub spec fn ring_area(ring: [Point]) -> Int {
@@ -24,4 +25,29 @@ pub spec fn is_original(corner: Point, polygons: [Polygon]) -> Bool {
   any polygon in polygons {
     polygon.outline.has(corner) or any hole in polygon.holes { hole.has(corner) }
   }
+}
+
+// How often the ring goes around the spot, in whichever direction it runs. Unless the ring crosses
+// itself, that's 1 inside it and 0 outside.
+pub spec fn laps(ring: [Point], spot: Spot) -> Int {
+  turns = winding(ring_edges(ring), spot)
+  if ring_area(ring) > 0 { turns } else { -turns }
+}
+
+// 1 if the spot is inside the outline and in no hole, and 0 if it's outside or in a hole.
+pub spec fn depth(polygon: Polygon, spot: Spot) -> Int {
+  laps(polygon.outline, spot) - polygon.holes.sum(hole => laps(hole, spot))
+}
+
+pub spec fn is_on(point: Point, edge: Edge) -> Bool {
+  exact_turn(edge.from, edge.to, point) == 0
+    and (edge.from <= point <= edge.to or edge.to <= point <= edge.from)
+}
+
+// Shows on an example that these definitions mean what they say.
+pub proof fn a_triangle_goes_around_just_its_inside() {
+  spec corners = [Point { x: 0, y: 0 }, Point { x: 1, y: 0 }, Point { x: 0, y: 1 }]
+  claim winding(ring_edges(corners), Spot { x: 1, y: 1, scale: 3 }) == 1
+  claim winding(ring_edges(corners), Spot { x: 2, y: 2, scale: 3 }) == 0
+  claim winding(ring_edges(corners), Spot { x: -1, y: 1, scale: 3 }) == 0
 }

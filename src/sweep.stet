@@ -11,6 +11,16 @@ import ./polygons { Flaw, Polygon, Ring, RingName, rings_of }
 // outline, perhaps by way of other holes.
 pub data Region { edges: List<Edge> = [], bridges: List<Edge> = [] }
 
+// What the final check needs to know about the space around the polygons. It's tested there, so a
+// mistake in it can't let a wrong cut through.
+pub data Outside {
+  // For a given edge with the inside on its left, the corners that touch it, in order along it.
+  facing: Map<Edge, List<Point>> = Map(),
+}
+
+// There's a region for each polygon.
+pub data Survey { regions: List<Region>, outside: Outside }
+
 // An edge as the sweep meets it, with left < right. The inside is above a floor, and below any
 // other.
 data Span {
@@ -18,7 +28,8 @@ data Span {
   right: Point,
   ring: Int,
   is_floor: Bool,
-  latest: Point,  // the last corner that was visited from this span up to the next
+  number: u32 = 0,  // of its whole edge, among all the spans
+  latest: Point,    // the last corner that was visited from this span up to the next
 }
 
 // Positive if the point is above the span's line, and negative if it's below.
@@ -41,6 +52,7 @@ fn spans_of(rings: [Ring]) -> List<Span> {
   }
 
   spans.sort_by(span => span.left)
+  for at, edit span in spans { span.number = u32(at) }
   spans
 }
 
@@ -51,7 +63,8 @@ data Tip { ring: Int, bridge: Edge? }
 type Sweep {
   names: List<RingName>,
   regions: List<Region>,
-  active: List<Span> = [],  // the spans that the line is cutting, from bottom to top
+  facing: List<List<Point>>,  // for each span's number, from left to right
+  active: List<Span> = [],    // the spans that the line is cutting, from bottom to top
   tips: List<Tip> = [],
   touching: UnionFind = UnionFind(),  // groups of rings that touch
 
@@ -142,6 +155,7 @@ fn Sweep.visit(edit self, point: Point, starting: [Span]) {
 
   for span in arriving {
     @regions[@polygon_of(span)].edges.push(span.edge_until(point))
+    if span.right != point { @facing[span.number].push(point) }
   }
 
   meeting = arriving + leaving
@@ -165,8 +179,20 @@ fn Sweep.add_bridges(edit self) {
   }
 }
 
-// Returns a region for each polygon, or fails with a flaw. Rings may touch, but only at points.
-pub fn regions_of(polygons: [Polygon]) -> List<Region> {
+fn by_edge(spans: [Span], take facing: List<List<Point>>) -> Map<Edge, List<Point>> {
+  var found = Map<Edge, List<Point>>()
+  for span in spans {
+    var corners = replace(edit facing[span.number], [])
+    if corners.is_empty() { continue }
+    if not span.is_floor { corners.reverse() }
+    found[span.edge_until(span.right)] = corners
+  }
+
+  found
+}
+
+// Fails with a Flaw if there is one. Rings may touch, but only at points.
+pub fn survey(polygons: [Polygon]) -> Survey {
   rings = rings_of(polygons)
   spans = spans_of(rings)
   var corners = rings.flat_map(ring => ring.corners).sorted()
@@ -175,6 +201,7 @@ pub fn regions_of(polygons: [Polygon]) -> List<Region> {
   var sweep = Sweep {
     names: rings.map(ring => ring.name),
     regions: List.filled(polygons.size, Region {}),
+    facing: List.filled(spans.size, []),
   }
 
   var next = 0
@@ -186,5 +213,5 @@ pub fn regions_of(polygons: [Polygon]) -> List<Region> {
 
   if sweep.nesting_flaw is some(flaw) { fail flaw }
   sweep.add_bridges()
-  sweep.regions
+  Survey { regions: sweep.regions, outside: Outside { facing: by_edge(spans, sweep.facing) } }
 }

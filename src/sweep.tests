@@ -1,7 +1,7 @@
 import ./shapes { ring, shape }
 
 fn verdict(text: Str) -> Text {
-  _ = regions_of(shape(text)) catch flaw { return flaw.message() }
+  _ = survey(shape(text)) catch flaw { return flaw.message() }
   "fine"
 }
 
@@ -15,7 +15,7 @@ test "holes, islands and rings that touch at points are fine" {
 }
 
 test "an edge is split where a corner touches it" {
-  [region] = regions_of(shape("{square} / 4,0 5,2 3,2")) else panic("there's one polygon")
+  [region] = survey(shape("{square} / 4,0 5,2 3,2")).regions else panic("there's one polygon")
   expected = edges_of(ring("0,0 4,0 3,2 5,2 4,0 9,0 9,9 0,9"))
   expect region.edges.sorted() == expected.sorted()
 }
@@ -61,7 +61,7 @@ test "polygons may not overlap" {
 }
 
 fn bridges_of(text: Str) -> List<Text> {
-  bridges = regions_of(shape(text)).flat_map(region => region.bridges)
+  bridges = survey(shape(text)).regions.flat_map(region => region.bridges)
   bridges.map(bridge => "{bridge.from} to {bridge.to}")
 }
 

@@ -1,0 +1,81 @@
+// The edges of the given polygons, as the final check reads them. It takes hints from the sweep,
+// but what's claimed here is true whatever those say.
+import ./coverage
+import ./geometry { Edge, Point, double_area, edges_of, path_edges, ring_edges, steps_of, turn }
+import ./polygons { Polygon }
+import ./rules { depth, is_on, laps, ring_area }
+import ./spots { Spot, crossing, winding }
+import ./sweep { Outside }
+
+pub fn area_of(ring: [Point]) -> i128 {
+  claim result == ring_area(ring)
+
+  double_area(edges_of(ring))
+}
+
+fn turned(ring: [Point], counterclockwise: Bool) -> List<Edge> {
+  claim every spot: Spot {
+    winding(result, spot) == if counterclockwise { laps(ring, spot) } else { -laps(ring, spot) }
+  } by {
+    coverage.reversing_negates(ring_edges(ring), spot)
+  }
+
+  edges = edges_of(ring)
+  if (area_of(ring) > 0) == counterclockwise { edges } else { edges.map(edge => edge.reversed()) }
+}
+
+// Returns the edges of the outline and the holes, with the polygon's inside on their left.
+pub fn given_edges(polygon: Polygon) -> List<Edge> {
+  claim every spot: Spot { winding(result, spot) == depth(polygon, spot) }
+
+  var edges = turned(polygon.outline, counterclockwise: true)
+  for at, hole in polygon.holes {
+    invariant every spot: Spot {
+      winding(edges, spot)
+        == laps(polygon.outline, spot) - polygon.holes[..at].sum(done => laps(done, spot))
+    }
+
+    edges.extend(turned(hole, counterclockwise: false))
+  }
+
+  edges
+}
+
+fn touches(corner: Point, edge: Edge) -> Bool {
+  claim result == is_on(corner, edge)
+
+  turn(edge.from, edge.to, corner) == 0
+    and min(edge.from, edge.to) <= corner <= max(edge.from, edge.to)
+}
+
+fn split(edge: Edge, corners: [Point]) -> List<Edge> {
+  claim every spot: Spot { winding(result, spot) == crossing(edge.from, edge.to, spot) }
+
+  path = [edge.from] + corners.filter(corner => touches(corner, edge)) + [edge.to]
+  prove every point in path { is_on(point, edge) }
+  prove every spot: Spot {
+    winding(path_edges(path), spot) == crossing(edge.from, edge.to, spot)
+  } by {
+    coverage.splitting_changes_nothing(edge, path, spot)
+  }
+
+  steps_of(path)
+}
+
+// Returns the given edges, split wherever a corner touches one.
+pub fn walls_of(polygon: Polygon, outside: Outside) -> List<Edge> {
+  claim every spot: Spot { winding(result, spot) == depth(polygon, spot) }
+
+  edges = given_edges(polygon)
+  var walls = List<Edge>()
+  for at, edge in edges {
+    invariant every spot: Spot { winding(walls, spot) == winding(edges[..at], spot) }
+
+    match outside.facing.get(edge) {
+      some(corners) => walls.extend(split(edge, corners))
+      none => walls.push(edge)
+    }
+  }
+
+  walls
+}
