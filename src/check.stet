@@ -2,23 +2,17 @@
 import ./convex { is_convex }
 import ./coverage
 import ./geometry { Edge, edges_of }
+import ./overlap
+import ./pairing { pair_off }
 import ./pieces { Piece, pieces_from }
 import ./polygons { Polygon }
 import ./rules { depth, is_original, laps, polygon_area, ring_area }
-import ./spots { Spot }
+import ./spots { Spot, winding }
 import ./sweep { Outside }
 import ./walls { area_of, walls_of }
 
 fn is_good_piece(piece: Piece, limit: Int) -> Bool {
   3 <= piece.corners.size <= limit and piece.double_area() > 0 and is_convex(piece.corners)
-}
-
-fn pair_off(edges: [Edge]) -> Bool {
-  claim if result { coverage.pair_off(edges) }
-
-  rightward = edges.filter(edge => edge.from < edge.to)
-  leftward = edges.filter(edge => edge.to < edge.from)
-  rightward.sorted() == leftward.map(edge => edge.reversed()).sorted()
 }
 
 // True if the pieces' edges pair off in opposite directions, apart from just the polygon's own.
@@ -38,7 +32,7 @@ fn fills(pieces: [Piece], polygon: Polygon, outside: Outside) -> Bool {
   prove every spot: Spot {
     pieces.sum(piece => laps(piece.corners, spot)) == depth(polygon, spot)
   } by {
-    coverage.pairs_cancel(edges, spot)
+    prove winding(edges, spot) == 0
     coverage.reversing_negates(walls, spot)
     coverage.laps_add_up(pieces, spot)
   }
@@ -100,4 +94,5 @@ pub fn is_right(pieces: [Piece], polygons: [Polygon], outside: Outside, limit: I
   pieces.all(piece => is_good_piece(piece, limit) and 0 <= piece.polygon < polygons.size)
     and uses_only_given_corners(pieces, polygons)
     and make_up_each_polygon(pieces, polygons, outside)
+    and overlap.is_ruled_out(polygons, outside)
 }

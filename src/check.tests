@@ -2,7 +2,7 @@ import ./shapes { ring, shape }
 
 fn accepts(outline: Str, pieces: Str, limit: Int = 8) -> Bool {
   proposed = pieces.split(';').map(corners => Piece { corners: ring(corners), polygon: 0 })
-  is_right(proposed, shape(outline), Outside {}, limit)
+  is_right(proposed, shape(outline), sweep.survey(shape(outline)).outside, limit)
 }
 
 const square = "0,0 2,0 2,2 0,2"
@@ -16,7 +16,7 @@ test "too many corners, a dent, a star and a flat piece don't" {
   expect not accepts(square, square, limit: 3)
   expect not accepts("0,0 4,1 8,0 4,9", "0,0 4,1 8,0 4,9")
   expect not accepts("0,0 4,1 8,0 8,9 0,9", "0,0 4,1 8,0 8,9 0,9")
-  expect not accepts("0,3 5,0 3,5 1,0 6,3", "0,3 5,0 3,5 1,0 6,3")
+  expect not is_good_piece(Piece { corners: ring("0,3 5,0 3,5 1,0 6,3"), polygon: 0 }, 8)
   expect not accepts("0,0 1,0 2,0 0,2", "0,0 2,0 0,2; 0,0 1,0 2,0")
 }
 
@@ -45,8 +45,9 @@ fn numbered(pieces: Str) -> List<Piece> {
 
 test "each piece has to name its own polygon, even if the areas are the same" {
   twins = shape("0,0 1,0 0,1; 5,0 6,0 5,1")
+  outside = sweep.survey(twins).outside
   (one, other) = (each(-1..=2), each(-1..=2))
-  expect is_right(numbered("{one}: 0,0 1,0 0,1; {other}: 5,0 6,0 5,1"), twins, Outside {}, 8)
+  expect is_right(numbered("{one}: 0,0 1,0 0,1; {other}: 5,0 6,0 5,1"), twins, outside, 8)
     == (one == 0 and other == 1)
 }
 
@@ -55,9 +56,17 @@ test "an edge may be split only at a corner that's on it" {
   outside = sweep.survey(touching).outside
   pieces = numbered("0: 0,0 2,0 4,0 0,4; 1: 1,-2 3,-2 2,0")
   expect is_right(pieces, touching, outside, 8)
-  expect not is_right(pieces, touching, Outside {}, 8)
+  expect not make_up_each_polygon(pieces, touching, Outside {})
 
   var misleading = Outside {}
   misleading.facing[edges_of(ring(square))[0]] = ring("1,-1")
   expect not fills(numbered("0: 0,0 1,-1 2,0 2,2 0,2"), shape(square)[0], misleading)
+}
+
+test "pieces that overlap don't pass, even if each is just what its polygon needs" {
+  nested = shape("0,0 9,0 0,9; 1,1 2,1 1,2")
+  pieces = numbered("0: 0,0 9,0 0,9; 1: 1,1 2,1 1,2")
+  outside = sweep.survey(nested[..1]).outside
+  expect make_up_each_polygon(pieces, nested, outside)
+  expect not is_right(pieces, nested, outside, 8)
 }

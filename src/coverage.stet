@@ -2,7 +2,7 @@
 import ./geometry { Edge, Point, exact_turn, path_edges, ring_edges }
 import ./pieces { Piece, pieces_from }
 import ./polygons { Polygon }
-import ./rules { has_no_dent, is_on, laps, polygon_area, ring_area }
+import ./rules { covers, depth, has_no_dent, is_on, laps, polygon_area, ring_area }
 import ./spots { Spot, crossing, right_of, side, winding }
 
 proof fn opposite_edges_cancel(a: Point, b: Point, spot: Spot) {
@@ -35,7 +35,7 @@ proof fn part_of_fan_never_subtracts(ring: [Point], count: Int, spot: Spot) {
   }
 }
 
-pub proof fn fan_never_subtracts(ring: [Point], spot: Spot) {
+proof fn fan_never_subtracts(ring: [Point], spot: Spot) {
   require has_no_dent(ring), ring.size > 0
   claim winding(ring_edges(ring), spot) >= 0
 
@@ -48,33 +48,6 @@ pub proof fn reversing_negates(edges: [Edge], spot: Spot) {
   claim winding(all_reversed(edges), spot) == -winding(edges, spot)
 
   if edges.last() is some(last) { reversing_negates(edges[..edges.size - 1], spot) }
-}
-
-// True if each edge has a partner that runs the other way.
-pub spec fn pair_off(edges: [Edge]) -> Bool {
-  is_permutation(
-    edges.filter(edge => edge.from < edge.to),
-    all_reversed(edges.filter(edge => edge.to < edge.from)),
-  )
-}
-
-pub proof fn pairs_cancel(edges: [Edge], spot: Spot) {
-  require pair_off(edges)
-  claim winding(edges, spot) == 0
-
-  spec rightward = edges.filter(edge => edge.from < edge.to)
-  spec leftward = edges.filter(edge => edge.to < edge.from)
-  directions_add_up(edges, spot)
-  reversing_negates(leftward, spot)
-  prove winding(rightward, spot) == winding(all_reversed(leftward), spot)
-}
-
-proof fn directions_add_up(edges: [Edge], spot: Spot) {
-  claim winding(edges, spot)
-    == winding(edges.filter(edge => edge.from < edge.to), spot)
-      + winding(edges.filter(edge => edge.to < edge.from), spot)
-
-  if edges.size > 0 { directions_add_up(edges[..edges.size - 1], spot) }
 }
 
 pub spec fn all_edges(pieces: [Piece]) -> [Edge] {
@@ -183,4 +156,60 @@ pub proof fn areas_add_up(pieces: [Piece], polygons: [Polygon]) {
     piece => ring_area(piece.corners),
     polygon => polygon_area(polygon),
   )
+}
+
+// Amounts that are never negative, and add up to at most 1, are each 0 or 1.
+proof fn count_follows_sum(pieces: [Piece], spot: Spot) {
+  require every piece in pieces { laps(piece.corners, spot) >= 0 }
+  claim pieces.sum(piece => laps(piece.corners, spot)) >= 0
+  claim if pieces.sum(piece => laps(piece.corners, spot)) <= 1 {
+    pieces.count(piece => covers(piece.corners, spot))
+      == pieces.sum(piece => laps(piece.corners, spot))
+  }
+
+  if pieces.size > 0 { count_follows_sum(pieces[..pieces.size - 1], spot) }
+}
+
+proof fn part_is_no_more(pieces: [Piece], number: Int, spot: Spot) {
+  require every piece in pieces { laps(piece.corners, spot) >= 0 }
+  claim pieces_from(pieces, number).sum(piece => laps(piece.corners, spot))
+    <= pieces.sum(piece => laps(piece.corners, spot))
+
+  if pieces.size > 0 { part_is_no_more(pieces[..pieces.size - 1], number, spot) }
+}
+
+pub spec fn is_covered_rightly(pieces: [Piece], polygons: [Polygon], spot: Spot) -> Bool {
+  pieces.count(piece => covers(piece.corners, spot)) <= 1 and every number, polygon in polygons {
+    pieces_from(pieces, number).count(piece => covers(piece.corners, spot)) == depth(polygon, spot)
+  }
+}
+
+pub proof fn laps_become_counts(pieces: [Piece], polygons: [Polygon], spot: Spot) {
+  require every piece in pieces { 0 <= piece.polygon < polygons.size }
+  require every piece in pieces { has_no_dent(piece.corners) and ring_area(piece.corners) > 0 }
+  require every number, polygon in polygons {
+    pieces_from(pieces, number).sum(piece => laps(piece.corners, spot)) == depth(polygon, spot)
+  }
+
+  require polygons.sum(polygon => depth(polygon, spot)) <= 1
+  claim is_covered_rightly(pieces, polygons, spot)
+
+  prove every piece in pieces { laps(piece.corners, spot) >= 0 } by {
+    fan_never_subtracts(piece.corners, spot)
+  }
+
+  sum_by_polygon(
+    pieces,
+    polygons,
+    piece => laps(piece.corners, spot),
+    polygon => depth(polygon, spot),
+  )
+  prove pieces_before(pieces, polygons.size) == pieces
+  count_follows_sum(pieces, spot)
+  prove every number, polygon in polygons {
+    pieces_from(pieces, number).count(piece => covers(piece.corners, spot)) == depth(polygon, spot)
+  } by {
+    part_is_no_more(pieces, number, spot)
+    count_follows_sum(pieces_from(pieces, number), spot)
+  }
 }

@@ -7,7 +7,7 @@ import ./merge { CornerLimit }
 import ./mesh { Mesh }
 import ./pieces { Piece, pieces_from }
 import ./polygons { Polygon }
-import ./rules { depth, has_no_dent, is_original, laps, polygon_area, ring_area }
+import ./rules { covers, depth, has_no_dent, is_original, polygon_area, ring_area }
 import ./spots { Spot }
 import ./sweep { Region, Survey }
 
@@ -37,19 +37,19 @@ pub fn cut(polygons: [Polygon], limit: CornerLimit) -> List<Piece> {
     every piece in result { 0 <= piece.polygon < polygons.size }
   }
 
-  // A polygon's pieces go around just the spots that are inside its outline and outside its holes.
+  // No two pieces overlap, even if they're from different polygons.
+  claim if succeeds {
+    every spot: Spot { result.count(piece => covers(piece.corners, spot)) <= 1 }
+  }
+
+  // One of a polygon's pieces covers each spot that's inside its outline and outside its holes, and
+  // none of them covers any other.
   claim if succeeds {
     every number, polygon in polygons {
       every spot: Spot {
-        pieces_from(result, number).sum(piece => laps(piece.corners, spot)) == depth(polygon, spot)
+        pieces_from(result, number).count(piece => covers(piece.corners, spot))
+          == depth(polygon, spot)
       }
-    }
-  }
-
-  // No piece counts as negative, so one can't make up for another that's out of place.
-  claim if succeeds {
-    every piece in result {
-      every spot: Spot { laps(piece.corners, spot) >= 0 }
     }
   }
 
@@ -89,10 +89,8 @@ pub fn cut(polygons: [Polygon], limit: CornerLimit) -> List<Piece> {
     panic("the pieces failed their final check, which is a bug in this program")
   }
 
-  prove every piece in pieces {
-    every spot: Spot { laps(piece.corners, spot) >= 0 }
-  } by {
-    coverage.fan_never_subtracts(piece.corners, spot)
+  prove every spot: Spot { coverage.is_covered_rightly(pieces, polygons, spot) } by {
+    coverage.laps_become_counts(pieces, polygons, spot)
   }
 
   proof coverage.areas_add_up(pieces, polygons)

@@ -65,10 +65,9 @@ pub spec fn path_edges(path: [Point]) -> [Edge] {
 
 // Returns the edges of a path that isn't closed, in order.
 pub fn steps_of(path: [Point]) -> List<Edge> {
-  require path.size > 0
   claim result == path_edges(path)
 
-  List.filled_by(path.size - 1, at => Edge { from: path[at], to: path[at + 1] })
+  List.filled_by(max(path.size - 1, 0), at => Edge { from: path[at], to: path[at + 1] })
 }
 
 pub const origin = Point { x: 0, y: 0 }

@@ -34,6 +34,8 @@ pub spec fn laps(ring: [Point], spot: Spot) -> Int {
   if ring_area(ring) > 0 { turns } else { -turns }
 }
 
+pub spec fn covers(ring: [Point], spot: Spot) -> Bool { laps(ring, spot) != 0 }
+
 // 1 if the spot is inside the outline and in no hole, and 0 if it's outside or in a hole.
 pub spec fn depth(polygon: Polygon, spot: Spot) -> Int {
   laps(polygon.outline, spot) - polygon.holes.sum(hole => laps(hole, spot))

@@ -14,8 +14,12 @@ pub data Region { edges: List<Edge> = [], bridges: List<Edge> = [] }
 // What the final check needs to know about the space around the polygons. It's tested there, so a
 // mistake in it can't let a wrong cut through.
 pub data Outside {
-  // For a given edge with the inside on its left, the corners that touch it, in order along it.
+  // For a given edge with the inside on its left, the corners that touch it, or that are straight
+  // above or below it across empty space, in order along it.
   facing: Map<Edge, List<Point>> = Map(),
+
+  lowest: List<Point> = [],   // the corners with nothing below them, from left to right
+  highest: List<Point> = [],  // and those with nothing above them
 }
 
 // There's a region for each polygon.
@@ -64,7 +68,8 @@ type Sweep {
   names: List<RingName>,
   regions: List<Region>,
   facing: List<List<Point>>,  // for each span's number, from left to right
-  active: List<Span> = [],    // the spans that the line is cutting, from bottom to top
+  outside: Outside = Outside {},
+  active: List<Span> = [],  // the spans that the line is cutting, from bottom to top
   tips: List<Tip> = [],
   touching: UnionFind = UnionFind(),  // groups of rings that touch
 
@@ -141,6 +146,22 @@ fn bridge_from(point: Point, below: Span?) -> Edge? {
   if floor.is_floor { Edge { from: point, to: floor.latest } } else { none }
 }
 
+fn Sweep.note_outside(edit self, point: Point, below: Span?, arriving: [Span], above: Span?) {
+  for span in arriving {
+    if span.right != point { @facing[span.number].push(point) }
+  }
+
+  match below {
+    some(span) => if not span.is_floor { @facing[span.number].push(point) }
+    none => @outside.lowest.push(point)
+  }
+
+  match above {
+    some(span) => if span.is_floor { @facing[span.number].push(point) }
+    none => @outside.highest.push(point)
+  }
+}
+
 fn Sweep.visit(edit self, point: Point, starting: [Span]) {
   low = @active.partition_point(span => span.side_of(point) > 0)
   high = @active.partition_point(span => span.side_of(point) >= 0)
@@ -155,8 +176,9 @@ fn Sweep.visit(edit self, point: Point, starting: [Span]) {
 
   for span in arriving {
     @regions[@polygon_of(span)].edges.push(span.edge_until(point))
-    if span.right != point { @facing[span.number].push(point) }
   }
+
+  @note_outside(point, below, arriving, above)
 
   meeting = arriving + leaving
   for span in meeting { _ = @touching.union(meeting[0].ring, span.ring) }
@@ -213,5 +235,6 @@ pub fn survey(polygons: [Polygon]) -> Survey {
 
   if sweep.nesting_flaw is some(flaw) { fail flaw }
   sweep.add_bridges()
-  Survey { regions: sweep.regions, outside: Outside { facing: by_edge(spans, sweep.facing) } }
+  sweep.outside.facing = by_edge(spans, take sweep.facing)
+  Survey { regions: sweep.regions, outside: sweep.outside }
 }
