@@ -33,7 +33,7 @@ fn clash(one: Segment, other: Segment) -> Bool {
   cross(a, b, c) * cross(a, b, d) < 0 and cross(c, d, a) * cross(c, d, b) < 0
 }
 
-const zoom = 2000
+const zoom = 200_000
 
 fn zoomed(point: Point) -> Point { Point { x: point.x * zoom, y: point.y * zoom } }
 
@@ -69,6 +69,32 @@ fn layers(polygon: Polygon, probe: Point) -> Int {
   winding(polygon.outline, probe).abs() - polygon.holes.sum(hole => winding(hole, probe).abs())
 }
 
+// Where the ring comes from and goes to, each time that it passes through the point.
+fn passes(ring: [Point], point: Point) -> List<Segment> {
+  edges = segments(ring)
+  var found = List<Segment>()
+  for at, (a, b) in edges {
+    if b == point { found.push((a, edges[(at + 1) % edges.size].1)) }
+    if cross(a, b, point) == 0 and min(a, b) < point < max(a, b) { found.push((a, b)) }
+  }
+
+  found
+}
+
+fn is_left_of(pass: Segment, corner: Point, point: Point) -> Bool {
+  (from, to) = pass
+  sides = [cross(from, corner, point) > 0, cross(corner, to, point) > 0]
+  if cross(from, corner, to) >= 0 { sides[0] and sides[1] } else { sides[0] or sides[1] }
+}
+
+// True if one pass through the corner goes from the left of another to its right.
+fn crosses_itself_at(ring: [Point], corner: Point) -> Bool {
+  all = passes(ring, corner)
+  all.any(((a, b)) => all.any(((c, d)) => {
+    is_left_of((a, b), corner, c) and is_left_of((b, a), corner, d)
+  }))
+}
+
 pub fn can_be_cut(polygons: [Polygon]) -> Bool {
   edges = all_segments(polygons)
   for at, edge in edges {
@@ -78,7 +104,7 @@ pub fn can_be_cut(polygons: [Polygon]) -> Bool {
   points = probes(polygons)
   for ring in polygons.flat_map(polygon => all_rings(polygon)) {
     direction = twice_area(ring).sign()
-    if direction == 0 { return false }
+    if direction == 0 or ring.any(corner => crosses_itself_at(ring, corner)) { return false }
     if not points.all(probe => winding(ring, probe) * direction is 0 | 1) { return false }
   }
 
@@ -183,26 +209,20 @@ fn run_along_from(one: Segment, other: Segment, point: Point) -> Bool {
   cross(a, b, c) == 0 and clash(one, other) and point == max(min(a, b), min(c, d))
 }
 
-// Zoomed points just around a corner, with one between each two edges that meet there.
+// Zoomed points around a corner, nearer than any other edge, with one between each two that meet.
 fn probes_around(polygons: [Polygon], corner: Point) -> List<Point> {
   var found = List<Point>()
   for (a, b) in all_segments(polygons) {
     if cross(a, b, corner) != 0 or not (min(a, b) <= corner <= max(a, b)) { continue }
     steps = (b.x - a.x).gcd(b.y - a.y)
     (dx, dy) = ((b.x - a.x) / steps, (b.y - a.y) / steps)
-    for along in [-zoom / 4, zoom / 4] {
+    for along in [-500, 500] {
       (x, y) = (corner.x * zoom + dx * along, corner.y * zoom + dy * along)
       found.extend([Point { x: x - dy, y: y + dx }, Point { x: x + dy, y: y - dx }])
     }
   }
 
   found
-}
-
-// A ring that only touches itself at a corner goes around everything there once or not at all.
-fn crosses_itself_at(ring: [Point], corner: Point) -> Bool {
-  around = probes_around([Polygon { outline: ring }], corner)
-  Set.of(around.map(probe => winding(ring, probe))).size > 2
 }
 
 // True if the rings that the flaw names really have that flaw, at the place that it gives.

@@ -4,7 +4,7 @@
 import graph { UnionFind }
 import ./crossings { crossing_of }
 import ./geometry { Edge, Point, edges_of, turn }
-import ./polygons { Flaw, Polygon, Ring, RingName, rings_of }
+import ./polygons { Flaw, Polygon, Ring, rings_of }
 
 // One polygon's boundary, with its inside on the left. An edge is split wherever a corner touches
 // it, so edges meet only at their ends. The bridges cross the inside, and link every hole to the
@@ -31,9 +31,9 @@ data Span {
   left: Point,
   right: Point,
   ring: Int,
+  position: u32,  // of its whole edge in that ring
   is_floor: Bool,
-  number: u32 = 0,  // of its whole edge, among all the spans
-  latest: Point,    // the last corner that was visited from this span up to the next
+  latest: Point,  // the last corner that was visited from this span up to the next
 }
 
 // Positive if the point is above the span's line, and negative if it's below.
@@ -48,15 +48,21 @@ fn Span.edge_until(self, point: Point) -> Edge {
 fn spans_of(rings: [Ring]) -> List<Span> {
   var spans = List<Span>()
   for at, ring in rings {
-    for edge in edges_of(ring.corners) {
+    for position, edge in edges_of(ring.corners) {
       Edge { from, to } = edge
       left = min(from, to)
-      spans.push(Span { left, right: max(from, to), ring: at, is_floor: from < to, latest: left })
+      spans.push(Span {
+        left,
+        right: max(from, to),
+        ring: at,
+        position: u32(position),
+        is_floor: from < to,
+        latest: left,
+      })
     }
   }
 
   spans.sort_by(span => span.left)
-  for at, edit span in spans { span.number = u32(at) }
   spans
 }
 
@@ -65,9 +71,8 @@ fn spans_of(rings: [Ring]) -> List<Span> {
 data Tip { ring: Int, bridge: Edge? }
 
 type Sweep {
-  names: List<RingName>,
+  rings: List<Ring>,
   regions: List<Region>,
-  facing: List<List<Point>>,  // for each span's number, from left to right
   outside: Outside = Outside {},
   active: List<Span> = [],  // the spans that the line is cutting, from bottom to top
   tips: List<Tip> = [],
@@ -77,10 +82,23 @@ type Sweep {
   nesting_flaw: Flaw? = none,
 }
 
-fn Sweep.polygon_of(self, span: Span) -> Int { @names[span.ring].polygon }
+fn Sweep.polygon_of(self, span: Span) -> Int { @rings[span.ring].name.polygon }
+
+// The span's edge as its ring has it, before any corner split it.
+fn Sweep.whole_edge(self, span: Span) -> Edge {
+  corners = @rings[span.ring].corners
+  Edge { from: corners[span.position], to: corners[(span.position + 1) % corners.size] }
+}
+
+// A ring may pass through a point several times. Each pass has two spans there, and is known by the
+// position of the edge that it leaves along.
+fn Sweep.pass_of(self, span: Span, point: Point) -> Int {
+  if @whole_edge(span).to != point { return span.position }
+  (span.position + 1) % @rings[span.ring].corners.size
+}
 
 fn Sweep.crossing(self, one: Span, other: Span, near: Point) -> Flaw {
-  :crossing(@names[max(one.ring, other.ring)], @names[min(one.ring, other.ring)], near)
+  :crossing(@rings[max(one.ring, other.ring)].name, @rings[min(one.ring, other.ring)].name, near)
 }
 
 // Two spans that cross are always next to each other at some corner before they do.
@@ -95,12 +113,17 @@ fn Sweep.refuse_tangle(self, arriving: [Span], leaving: [Span], point: Point) {
     fail @crossing(one, other, point)
   }
 
-  // Around the point, a ring that only touches itself comes in and goes out by turns.
-  around = arriving.reversed().map(span => (span, not span.is_floor))
-    + leaving.map(span => (span, span.is_floor))
-  var last_went_out = Map<Int, Bool>()
-  for (span, goes_out) in around {
-    if last_went_out.put(span.ring, goes_out) == goes_out { fail @crossing(span, span, point) }
+  // Around the point, the passes of a ring that only touches itself nest as brackets do.
+  around = arriving.reversed() + leaving
+  var open_passes = Map<Int, List<Int>>()
+  for span in around {
+    pass = @pass_of(span, point)
+    edit open = open_passes.get_or_insert(span.ring, [])
+    if open.last() == pass { _ = open.pop() } else { open.push(pass) }
+  }
+
+  for span in around {
+    if not open_passes[span.ring].is_empty() { fail @crossing(span, span, point) }
   }
 }
 
@@ -115,7 +138,7 @@ fn Sweep.leaving(self, arriving: [Span], starting: [Span], point: Point) -> List
   for at in 1..leaving.size {
     (lower, upper) = (leaving[at - 1], leaving[at])
     if lower.side_of(upper.right) == 0 {
-      fail Flaw.edges_overlap(@names[upper.ring], @names[lower.ring], point)
+      fail Flaw.edges_overlap(@rings[upper.ring].name, @rings[lower.ring].name, point)
     }
   }
 
@@ -146,18 +169,23 @@ fn bridge_from(point: Point, below: Span?) -> Edge? {
   if floor.is_floor { Edge { from: point, to: floor.latest } } else { none }
 }
 
+fn Sweep.note_facing(edit self, span: Span, point: Point) {
+  edge = @whole_edge(span)
+  @outside.facing.get_or_insert(edge, []).push(point)
+}
+
 fn Sweep.note_outside(edit self, point: Point, below: Span?, arriving: [Span], above: Span?) {
   for span in arriving {
-    if span.right != point { @facing[span.number].push(point) }
+    if span.right != point { @note_facing(span, point) }
   }
 
   match below {
-    some(span) => if not span.is_floor { @facing[span.number].push(point) }
+    some(span) => if not span.is_floor { @note_facing(span, point) }
     none => @outside.lowest.push(point)
   }
 
   match above {
-    some(span) => if span.is_floor { @facing[span.number].push(point) }
+    some(span) => if span.is_floor { @note_facing(span, point) }
     none => @outside.highest.push(point)
   }
 }
@@ -196,21 +224,9 @@ fn Sweep.add_bridges(edit self) {
   for tip in @tips {
     is_leftmost = linked.add(@touching.find(tip.ring))
     if is_leftmost and tip.bridge is some(bridge) {
-      @regions[@names[tip.ring].polygon].bridges.push(bridge)
+      @regions[@rings[tip.ring].name.polygon].bridges.push(bridge)
     }
   }
-}
-
-fn by_edge(spans: [Span], take facing: List<List<Point>>) -> Map<Edge, List<Point>> {
-  var found = Map<Edge, List<Point>>()
-  for span in spans {
-    var corners = replace(edit facing[span.number], [])
-    if corners.is_empty() { continue }
-    if not span.is_floor { corners.reverse() }
-    found[span.edge_until(span.right)] = corners
-  }
-
-  found
 }
 
 // Fails with a Flaw if there is one. Rings may touch, but only at points.
@@ -220,12 +236,7 @@ pub fn survey(polygons: [Polygon]) -> Survey {
   var corners = rings.flat_map(ring => ring.corners).sorted()
   corners.dedup()
 
-  var sweep = Sweep {
-    names: rings.map(ring => ring.name),
-    regions: List.filled(polygons.size, Region {}),
-    facing: List.filled(spans.size, []),
-  }
-
+  var sweep = Sweep { rings, regions: List.filled(polygons.size, Region {}) }
   var next = 0
   for corner in corners {
     first = next
@@ -235,6 +246,11 @@ pub fn survey(polygons: [Polygon]) -> Survey {
 
   if sweep.nesting_flaw is some(flaw) { fail flaw }
   sweep.add_bridges()
-  sweep.outside.facing = by_edge(spans, take sweep.facing)
+
+  // The corners were noted from left to right.
+  for edge, edit facing in sweep.outside.facing {
+    if edge.to < edge.from { facing.reverse() }
+  }
+
   Survey { regions: sweep.regions, outside: sweep.outside }
 }

@@ -27,6 +27,17 @@ test "rings may not cross, even at a corner" {
     == "polygons[0].holes[0] crosses polygons[0].outline near [9, 5]"
 }
 
+test "a ring isn't said to cross itself at a corner where it only touches" {
+  expect verdict("0,0 6,0 1,3 6,6 2,5 2,1 1,3 0,6")
+    == "polygons[0].outline crosses itself near [2, 2]"
+}
+
+test "three lobes may meet at a corner, but not by going straight through it" {
+  expect verdict("5,5 9,3 9,7 5,5 5,9 1,7 5,5 1,3 5,1") == "fine"
+  expect verdict("5,5 9,3 9,7 5,5 1,3 5,1 5,5 5,9 1,7")
+    == "polygons[0].outline crosses itself near [5, 5]"
+}
+
 test "a crossing is placed where the edges meet, however far that is from their ends" {
   expect verdict("0,0 1000,0 1000,1000 0,1000 / 990,900 1010,900 1010,910 990,910")
     == "polygons[0].holes[0] crosses polygons[0].outline near [1000, 900]"
