@@ -4,9 +4,9 @@ import ./coverage
 import ./geometry { Edge, edges_of }
 import ./overlap
 import ./pairing { pair_off }
-import ./pieces { Piece, pieces_from }
+import ./pieces { Piece, has_edge, pieces_from }
 import ./polygons { Polygon }
-import ./rules { depth, is_original, laps, polygon_area, ring_area }
+import ./rules { depth, is_original, is_wall, laps, polygon_area, ring_area }
 import ./spots { Spot, winding }
 import ./sweep { Outside }
 import ./walls { area_of, walls_of }
@@ -15,9 +15,17 @@ fn is_good_piece(piece: Piece, limit: Int) -> Bool {
   3 <= piece.corners.size <= limit and piece.double_area() > 0 and is_convex(piece.corners)
 }
 
+// True if each edge of the pieces is a wall, or has one of the pieces on its other side.
+pub spec fn fit_together(pieces: [Piece], polygon: Polygon) -> Bool {
+  every edge in coverage.all_edges(pieces) {
+    is_wall(edge, polygon) or coverage.all_edges(pieces).has(edge.reversed())
+  }
+}
+
 // True if the pieces' edges pair off in opposite directions, apart from just the polygon's own.
 fn fills(pieces: [Piece], polygon: Polygon, outside: Outside) -> Bool {
   proved require every piece in pieces { ring_area(piece.corners) > 0 }
+  claim if result { fit_together(pieces, polygon) }
   claim every spot: Spot {
     if result {
       pieces.sum(piece => laps(piece.corners, spot)) == depth(polygon, spot)
@@ -37,6 +45,13 @@ fn fills(pieces: [Piece], polygon: Polygon, outside: Outside) -> Bool {
     coverage.laps_add_up(pieces, spot)
   }
 
+  prove every edge in coverage.all_edges(pieces) {
+    walls.has(edge) or coverage.all_edges(pieces).has(edge.reversed())
+  } by {
+    prove edges.has(edge)
+    prove edges.has(edge.reversed())
+  }
+
   true
 }
 
@@ -54,11 +69,13 @@ fn has_given_area(pieces: [Piece], polygon: Polygon) -> Bool {
   pieces.sum(piece => piece.double_area()) == given_area(polygon)
 }
 
-// True if the pieces have the polygon's area, and are just where it is.
+// True if the pieces have the polygon's area, fit together, and are just where it is.
 spec fn make_up(pieces: [Piece], polygon: Polygon) -> Bool {
-  pieces.sum(piece => ring_area(piece.corners)) == polygon_area(polygon) and every spot: Spot {
-    pieces.sum(piece => laps(piece.corners, spot)) == depth(polygon, spot)
-  }
+  pieces.sum(piece => ring_area(piece.corners)) == polygon_area(polygon)
+    and fit_together(pieces, polygon)
+    and every spot: Spot {
+      pieces.sum(piece => laps(piece.corners, spot)) == depth(polygon, spot)
+    }
 }
 
 fn make_up_each_polygon(pieces: [Piece], polygons: [Polygon], outside: Outside) -> Bool {
@@ -95,4 +112,15 @@ pub fn is_right(pieces: [Piece], polygons: [Polygon], outside: Outside, limit: I
     and uses_only_given_corners(pieces, polygons)
     and make_up_each_polygon(pieces, polygons, outside)
     and overlap.is_ruled_out(polygons, outside)
+}
+
+pub proof fn wall_or_neighbor(pieces: [Piece], polygon: Polygon, piece: Piece, edge: Edge) {
+  require fit_together(pieces_from(pieces, piece.polygon), polygon)
+  require pieces.has(piece), has_edge(piece, edge)
+  claim is_wall(edge, polygon) or any other in pieces { has_edge(other, edge.reversed()) }
+
+  spec own = pieces_from(pieces, piece.polygon)
+  prove own.has(piece)
+  prove coverage.all_edges(own).has(edge)
+  prove is_wall(edge, polygon) or any other in own { has_edge(other, edge.reversed()) }
 }

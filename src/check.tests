@@ -70,3 +70,9 @@ test "pieces that overlap don't pass, even if each is just what its polygon need
   expect make_up_each_polygon(pieces, nested, outside)
   expect not is_right(pieces, nested, outside, 8)
 }
+
+test "a corner may not land in the middle of a neighbor's edge" {
+  notched = "0,0 4,0 4,2 2,2 2,4 0,4"
+  expect accepts(notched, "0,0 4,0 2,2 0,4; 0,4 2,2 2,4; 2,2 4,0 4,2")
+  expect not accepts(notched, "0,0 4,0 0,4; 0,4 2,2 2,4; 2,2 4,0 4,2")
+}

@@ -2,12 +2,13 @@
 import ./check
 import ./coverage
 import ./ears
+import ./geometry { ring_edges }
 import ./loops
 import ./merge { CornerLimit }
 import ./mesh { Mesh }
-import ./pieces { Piece, pieces_from }
+import ./pieces { Piece, has_edge, pieces_from }
 import ./polygons { Polygon }
-import ./rules { covers, depth, has_no_dent, is_original, polygon_area, ring_area }
+import ./rules { covers, depth, has_no_dent, is_original, is_wall, polygon_area, ring_area }
 import ./spots { Spot }
 import ./sweep { Region, Survey }
 
@@ -53,6 +54,17 @@ pub fn cut(polygons: [Polygon], limit: CornerLimit) -> List<Piece> {
     }
   }
 
+  // Each edge of a piece is a wall of its polygon, or else a whole edge of a neighbor too, so
+  // `shared_edges` lists every edge that isn't a wall.
+  claim if succeeds {
+    every piece in result {
+      every edge in ring_edges(piece.corners) {
+        is_wall(edge, polygons[piece.polygon])
+          or any other in result { has_edge(other, edge.reversed()) }
+      }
+    }
+  }
+
   // No piece has a dent.
   claim if succeeds {
     every piece in result { has_no_dent(piece.corners) }
@@ -91,6 +103,15 @@ pub fn cut(polygons: [Polygon], limit: CornerLimit) -> List<Piece> {
 
   prove every spot: Spot { coverage.is_covered_rightly(pieces, polygons, spot) } by {
     coverage.laps_become_counts(pieces, polygons, spot)
+  }
+
+  prove every piece in pieces {
+    every edge in ring_edges(piece.corners) {
+      is_wall(edge, polygons[piece.polygon])
+        or any other in pieces { has_edge(other, edge.reversed()) }
+    }
+  } by {
+    check.wall_or_neighbor(pieces, polygons[piece.polygon], piece, edge)
   }
 
   proof coverage.areas_add_up(pieces, polygons)

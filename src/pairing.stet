@@ -13,6 +13,10 @@ spec fn are_paired(edges: [Edge]) -> Bool {
 
 pub fn pair_off(edges: [Edge]) -> Bool {
   claim if result {
+    every edge in edges { edges.has(edge.reversed()) }
+  }
+
+  claim if result {
     every spot: Spot { winding(edges, spot) == 0 }
   }
 
@@ -24,7 +28,25 @@ pub fn pair_off(edges: [Edge]) -> Bool {
 
   prove are_paired(edges)
   prove every spot: Spot { winding(edges, spot) == 0 } by { pairs_cancel(edges, spot) }
+  prove every edge in edges { edges.has(edge.reversed()) } by { has_a_partner(edges, edge) }
   true
+}
+
+proof fn has_a_partner(edges: [Edge], one: Edge) {
+  require are_paired(edges), edges.has(one)
+  claim edges.has(one.reversed())
+
+  spec rightward = edges.filter(edge => edge.from < edge.to)
+  spec leftward = edges.filter(edge => edge.to < edge.from)
+  if one.from < one.to {
+    prove rightward.has(one)
+    prove all_reversed(leftward).has(one)
+    prove leftward.has(one.reversed())
+  } else if one.to < one.from {
+    prove leftward.has(one)
+    prove all_reversed(leftward).has(one.reversed())
+    prove rightward.has(one.reversed())
+  }
 }
 
 proof fn pairs_cancel(edges: [Edge], spot: Spot) {

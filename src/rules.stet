@@ -46,6 +46,15 @@ pub spec fn is_on(point: Point, edge: Edge) -> Bool {
     and (edge.from <= point <= edge.to or edge.to <= point <= edge.from)
 }
 
+pub spec fn polygon_edges(polygon: Polygon) -> [Edge] {
+  ring_edges(polygon.outline) + polygon.holes.flat_map(hole => ring_edges(hole))
+}
+
+// True if the edge is all or part of an edge of the outline or a hole.
+pub spec fn is_wall(edge: Edge, polygon: Polygon) -> Bool {
+  any given in polygon_edges(polygon) { is_on(edge.from, given) and is_on(edge.to, given) }
+}
+
 // Shows on an example that these definitions mean what they say.
 pub proof fn a_triangle_goes_around_just_its_inside() {
   spec corners = [Point { x: 0, y: 0 }, Point { x: 1, y: 0 }, Point { x: 0, y: 1 }]

@@ -3,7 +3,7 @@
 import ./coverage
 import ./geometry { Edge, Point, double_area, edges_of, path_edges, ring_edges, steps_of, turn }
 import ./polygons { Polygon }
-import ./rules { depth, is_on, laps, ring_area }
+import ./rules { depth, is_on, is_wall, laps, polygon_edges, ring_area }
 import ./spots { Spot, crossing, winding }
 import ./sweep { Outside }
 
@@ -13,7 +13,12 @@ pub fn area_of(ring: [Point]) -> i128 {
   double_area(edges_of(ring))
 }
 
+spec fn has_either_way(edges: [Edge], edge: Edge) -> Bool {
+  edges.has(edge) or edges.has(edge.reversed())
+}
+
 fn turned(ring: [Point], counterclockwise: Bool) -> List<Edge> {
+  claim every edge in result { has_either_way(ring_edges(ring), edge) }
   claim every spot: Spot {
     winding(result, spot) == if counterclockwise { laps(ring, spot) } else { -laps(ring, spot) }
   } by {
@@ -26,10 +31,12 @@ fn turned(ring: [Point], counterclockwise: Bool) -> List<Edge> {
 
 // Returns the edges of the outline and the holes, with the polygon's inside on their left.
 pub fn given_edges(polygon: Polygon) -> List<Edge> {
+  claim every edge in result { has_either_way(polygon_edges(polygon), edge) }
   claim every spot: Spot { winding(result, spot) == depth(polygon, spot) }
 
   var edges = turned(polygon.outline, counterclockwise: true)
   for at, hole in polygon.holes {
+    invariant every edge in edges { has_either_way(polygon_edges(polygon), edge) }
     invariant every spot: Spot {
       winding(edges, spot)
         == laps(polygon.outline, spot) - polygon.holes[..at].sum(done => laps(done, spot))
@@ -49,6 +56,7 @@ fn touches(corner: Point, edge: Edge) -> Bool {
 }
 
 fn split(edge: Edge, corners: [Point]) -> List<Edge> {
+  claim every part in result { is_on(part.from, edge) and is_on(part.to, edge) }
   claim every spot: Spot { winding(result, spot) == crossing(edge.from, edge.to, spot) }
 
   path = [edge.from] + corners.filter(corner => touches(corner, edge)) + [edge.to]
@@ -62,15 +70,32 @@ fn split(edge: Edge, corners: [Point]) -> List<Edge> {
   steps_of(path)
 }
 
+proof fn parts_are_walls(part: Edge, edge: Edge, polygon: Polygon) {
+  require has_either_way(polygon_edges(polygon), edge)
+  require is_on(part.from, edge), is_on(part.to, edge)
+  claim is_wall(part, polygon)
+
+  prove is_on(part.from, edge.reversed()) and is_on(part.to, edge.reversed())
+}
+
 // Returns the given edges, split wherever a corner touches one.
 pub fn walls_of(polygon: Polygon, outside: Outside) -> List<Edge> {
+  claim every wall in result { is_wall(wall, polygon) }
   claim every spot: Spot { winding(result, spot) == depth(polygon, spot) }
 
   edges = given_edges(polygon)
   var walls = List<Edge>()
   for at, edge in edges {
+    invariant every wall in walls { is_wall(wall, polygon) }
     invariant every spot: Spot { winding(walls, spot) == winding(edges[..at], spot) }
 
+    prove every part: Edge {
+      if is_on(part.from, edge) and is_on(part.to, edge) { is_wall(part, polygon) }
+    } by {
+      parts_are_walls(part, edge, polygon)
+    }
+
+    prove is_wall(edge, polygon) by { parts_are_walls(edge, edge, polygon) }
     match outside.facing.get(edge) {
       some(corners) => walls.extend(split(edge, corners))
       none => walls.push(edge)
