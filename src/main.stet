@@ -26,6 +26,20 @@ Options is cli.Cli {
 data WouldOverwriteInput {}
 
 fn run(options: Options) {
+  // The pieces that are printed and drawn are a cut of the polygons that were read, within the
+  // chosen limit.
+  claim before cutter.cut(polygons, limit) {
+    limit == options.max_corners
+      and last document.read_polygons returned given
+      and given == polygons
+  }
+
+  claim before document.result_json(pieces) { last cutter.cut returned cut and cut == pieces }
+  claim before drawing.draw(pieces) { last cutter.cut returned cut and cut == pieces }
+  claim before io.write_stdout(bytes) {
+    last document.result_json returned text and text.bytes == bytes
+  }
+
   if (options.file?.path(), options.svg) is (some(input), some(svg))
       and io.is_same_file(input, svg.path()) {
     fail WouldOverwriteInput {}

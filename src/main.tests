@@ -1,5 +1,10 @@
 // These tests run the real main on a simulated machine.
+import json { Json }
 import server/scenarios { CommandResult, read_file, run_command }
+import ./geometry { Edge, Point }
+import ./model
+import ./pieces { Piece, SharedEdge }
+import ./shapes { point, shape }
 
 const arrow = `{"polygons": [{"outline": [[0,0], [3,1], [7,0], [3,4]]}]}`
 
@@ -32,6 +37,43 @@ test "reads a file or standard input" with scenarios {
     expect run_command("arrow.json") == CommandResult { stdout: arrow_pieces }
     expect run_command("", input: arrow) == CommandResult { stdout: arrow_pieces }
     expect run_command("-", input: arrow) == CommandResult { stdout: arrow_pieces }
+  })
+}
+
+data PrintedPiece is Json { polygon: Int, area: F64, corners: List<(Int, Int)> }
+data PrintedEdge is Json { pieces: (Int, Int), from: (Int, Int), to: (Int, Int) }
+data Printed is Json { area: F64, pieces: List<PrintedPiece>, shared_edges: List<PrintedEdge> }
+
+fn point_at(pair: (Int, Int)) -> Point { point(pair.0, pair.1) }
+
+test "what's printed follows every rule when it's read back" with scenarios {
+  polygons = shape(
+    each(
+      "3,3 6,3 4,4 3,6; 0,0 0,9 9,9 9,0 / 1,1 8,1 8,8 1,8; 9,4 12,0 11,4 12,9",
+      "0,0 8,0 8,8 0,8 / 4,0 8,4 4,8 0,4; 4,0 5,4 4,8 3,4",
+      "7,0 12,0 12,5 7,5 / 8,1 9,1 8,2 / 10,3 11,3 11,4; 0,0 5,0 5,5 0,5 / 1,1 1,2 2,1",
+    )
+  )
+  limit = each(3, 5)
+  given = polygons.map(polygon => "\{\"outline\": {polygon.outline}, \"holes\": {polygon.holes}}")
+  with_tool(() => {
+    output = run_command("-m {limit}", input: "\{\"polygons\": [{given.join(", ")}]}").stdout
+    printed = json.decode_strict<Printed>(output)
+    pieces = printed.pieces.map(piece => Piece {
+      corners: piece.corners.map(point_at),
+      polygon: piece.polygon,
+    })
+
+    shared = printed.shared_edges.map(found => SharedEdge {
+      left: found.pieces.0,
+      right: found.pieces.1,
+      edge: Edge { from: point_at(found.from), to: point_at(found.to) },
+    })
+
+    model.expect_right_pieces(polygons, limit, pieces)
+    model.expect_right_neighbors(pieces, limit, shared)
+    areas = pieces.map(piece => F64(model.twice_area(piece.corners)) / 2.0)
+    expect printed.pieces.map(piece => piece.area) == areas and printed.area == areas.sum()
   })
 }
 

@@ -14,7 +14,9 @@ fn segments(ring: [Point]) -> List<Segment> {
   List.filled_by(ring.size, at => (ring[at], ring[(at + 1) % ring.size])).filter(((a, b)) => a != b)
 }
 
-fn twice_area(ring: [Point]) -> Int { segments(ring).sum(((a, b)) => (a.x - b.x) * (a.y + b.y)) }
+pub fn twice_area(ring: [Point]) -> Int {
+  segments(ring).sum(((a, b)) => (a.x - b.x) * (a.y + b.y))
+}
 
 fn all_rings(polygon: Polygon) -> List<List<Point>> { [polygon.outline] + polygon.holes }
 
@@ -129,8 +131,10 @@ fn path_from(ring: [Point], first: Point) -> List<Point> {
 }
 
 pub fn expect_right_pieces(polygons: [Polygon], limit: Int, pieces: [Piece]) {
+  expect pieces.map(piece => (piece.polygon, piece.corners)).is_sorted()
   for at, piece in pieces {
     Piece { corners, polygon } = piece
+    expect corners.first() == corners.min()
     expect is_convex(corners) and twice_area(corners) > 0
     expect Set.of(corners).size == corners.size and corners.size <= limit
     originals = polygons.flat_map(given => all_rings(given).flatten())

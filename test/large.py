@@ -98,6 +98,15 @@ def check(rings, answer):
         for (ax, ay), (bx, by) in edges(piece):
             assert all((bx - ax) * (y - ay) >= (by - ay) * (x - ax) for x, y in piece)
 
+    assert all(piece["polygon"] == 0 for piece in answer["pieces"])
+    owners = {(*a, *b): at for at, piece in enumerate(pieces) for a, b in edges(piece)}
+    shared = [
+        {"pieces": [left, right], "from": [ax, ay], "to": [bx, by]}
+        for (ax, ay, bx, by), left in owners.items()
+        if left < (right := owners.get((bx, by, ax, ay), -1))
+    ]
+    assert answer["shared_edges"] == sorted(shared, key=lambda edge: edge["pieces"])
+
     # Each shared edge but one for each hole separates two parts.
     assert len(answer["shared_edges"]) == len(pieces) - 1 + len(rings) - 1
 
