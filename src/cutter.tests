@@ -34,6 +34,7 @@ test "awkward shapes follow every rule" {
     "0,0 5,0 5,5 0,5 / 1,1 2,1 2,2 1,2 / 2,2 3,2 3,3 2,3 / 3,1 4,1 4,2 3,2 / 1,3 2,3 2,4 1,4",
     "0,0 8,0 8,8 0,8 / 4,0 8,4 4,8 0,4; 4,0 5,4 4,8 3,4",
     "0,4 9,0 9,8 / 3,4 5,3 5,4 / 3,4 5,5 4,5",
+    "0,0 12,0 6,6; 2,2 2,4 0,9; 4,4 5,9 3,9; 8,4 12,9 12,4",
     "0,0 4,0 3,2 5,2 4,0 9,0 9,9 0,9",
   )
   expect compare_with_model(shape(awkward), each(3, 4, 5, 100))
@@ -80,6 +81,28 @@ test "a growing shape is cut or refused just as the model says" (
     for _ in 0..=rng.below(2) { grow(edit grown, edit rng, grid) }
     if compare_with_model(grown, limit) { polygons = grown }
   }
+}
+
+// A ring that goes around some of four slices of a square, in any order and either way.
+fn lobes(edit rng: random.Rng) -> List<geometry.Point> {
+  rim = ring("3,3 6,3 9,3 9,6 9,9 6,9 3,9 3,6")
+  var slices = List.filled_by(4, at => [rim[2 * at], rim[2 * at + 1]])
+  var corners = List<geometry.Point>()
+  rng.shuffle(edit slices)
+  for edit slice in slices[..rng.between(2, 4)] {
+    if rng.chance(0.2) { slice.reverse() }
+    corners.push(point(6, 6))
+    corners.extend(slice)
+  }
+
+  corners
+}
+
+test "lobes that meet at a corner are cut or refused just as the model says" (seed: u64) {
+  var rng = random.new(seed)
+  corners = lobes(edit rng)
+  _ = compare_with_model([Polygon { outline: corners }], 4)
+  _ = compare_with_model([Polygon { outline: ring("0,0 12,0 12,12 0,12"), holes: [corners] }], 4)
 }
 
 // Square holes on some of a chessboard's dark squares, which touch at their corners.

@@ -55,10 +55,20 @@ pub spec fn is_wall(edge: Edge, polygon: Polygon) -> Bool {
   any given in polygon_edges(polygon) { is_on(edge.from, given) and is_on(edge.to, given) }
 }
 
-// Shows on an example that these definitions mean what they say.
+// Shows on examples that these definitions mean what they say.
 pub proof fn a_triangle_goes_around_just_its_inside() {
   spec corners = [Point { x: 0, y: 0 }, Point { x: 1, y: 0 }, Point { x: 0, y: 1 }]
   claim winding(ring_edges(corners), Spot { x: 1, y: 1, scale: 3 }) == 1
   claim winding(ring_edges(corners), Spot { x: 2, y: 2, scale: 3 }) == 0
   claim winding(ring_edges(corners), Spot { x: -1, y: 1, scale: 3 }) == 0
+}
+
+pub proof fn a_hole_is_taken_out_whichever_way_the_rings_run() {
+  spec outline = [Point { x: 0, y: 0 }, Point { x: 0, y: 9 }, Point { x: 9, y: 0 }]
+  spec hole = [Point { x: 1, y: 1 }, Point { x: 4, y: 1 }, Point { x: 1, y: 4 }]
+  spec polygon = Polygon { outline, holes: [hole] }
+  claim polygon_area(polygon) == 81 - 9
+  claim depth(polygon, Spot { x: 5, y: 2, scale: 1 }) == 1
+  claim depth(polygon, Spot { x: 2, y: 2, scale: 1 }) == 0
+  claim depth(polygon, Spot { x: 5, y: 5, scale: 1 }) == 0
 }
