@@ -40,7 +40,6 @@ fn fills(pieces: [Piece], polygon: Polygon, outside: Outside) -> Bool {
   prove every spot: Spot {
     pieces.sum(piece => laps(piece.corners, spot)) == depth(polygon, spot)
   } by {
-    prove winding(edges, spot) == 0
     coverage.reversing_negates(walls, spot)
     coverage.laps_add_up(pieces, spot)
   }
@@ -86,8 +85,6 @@ fn make_up_each_polygon(pieces: [Piece], polygons: [Polygon], outside: Outside) 
 
   groups = pieces.group_by(piece => piece.polygon)
   for number, polygon in polygons {
-    invariant every done in 0..number { make_up(pieces_from(pieces, done), polygons[done]) }
-
     own = groups.get(number) else return false
     prove own == pieces_from(pieces, number)
     if not has_given_area(own, polygon) or not fills(own, polygon, outside) { return false }

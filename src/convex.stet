@@ -41,11 +41,6 @@ spec fn bend(a: Point, b: Point, c: Point, d: Point) -> Int {
   exact_turn(a, b, d) - exact_turn(a, b, c)
 }
 
-proof fn bend_is_antisymmetric(a: Point, b: Point, c: Point, d: Point) {
-  claim bend(a, b, c, d) == -bend(c, d, a, b)
-  claim bend(a, b, c, d) == -bend(b, a, c, d)
-}
-
 // Among the directions u, v and w that head right, turning left is transitive.
 proof fn left_turns_chain(ux: Int, uy: Int, vx: Int, vy: Int, wx: Int, wy: Int) {
   require ux > 0 or (ux == 0 and uy > 0)
@@ -54,6 +49,7 @@ proof fn left_turns_chain(ux: Int, uy: Int, vx: Int, vy: Int, wx: Int, wy: Int) 
   require ux * vy - uy * vx >= 0, vx * wy - vy * wx >= 0
   claim ux * wy - uy * wx >= 0
 
+  // Nothing on the right is negative, which settles it unless v points straight up.
   prove (ux * wy - uy * wx) * vx == (ux * vy - uy * vx) * wx + (vx * wy - vy * wx) * ux
 }
 
@@ -76,7 +72,6 @@ proof fn later_steps_bend_left(arc: [Point], rightward: Bool, i: Int, j: Int) {
 
   if i < j {
     later_steps_bend_left(arc, rightward, i, j - 1)
-    prove exact_turn(arc[j - 1], arc[j], arc[j + 1]) >= 0
     bends_chain(arc[i], arc[i + 1], arc[j - 1], arc[j], arc[j], arc[j + 1], rightward)
   }
 }
@@ -106,7 +101,6 @@ proof fn arc_is_left_of_its_step(arc: [Point], rightward: Bool, i: Int, j: Int) 
   } else {
     prove every at in j..i { bend(b, a, arc[at], arc[at + 1]) >= 0 } by {
       later_steps_bend_left(arc, rightward, at, i)
-      bend_is_antisymmetric(a, b, arc[at], arc[at + 1])
     }
 
     path_moves_left(b, a, arc, j, i)
@@ -120,12 +114,10 @@ proof fn arc_is_left_if_its_ends_are(a: Point, b: Point, arc: [Point], rightward
   require exact_turn(a, b, arc[0]) >= 0, exact_turn(a, b, arc[arc.size - 1]) >= 0
   claim exact_turn(a, b, arc[j]) >= 0
 
-  bend_is_antisymmetric(b, a, arc[j], arc[j + 1])
   if bend(arc[j], arc[j + 1], b, a) >= 0 {
     prove every at in 0..j { bend(a, b, arc[at], arc[at + 1]) >= 0 } by {
       later_steps_bend_left(arc, rightward, at, j)
       bends_chain(arc[at], arc[at + 1], arc[j], arc[j + 1], b, a, rightward)
-      bend_is_antisymmetric(b, a, arc[at], arc[at + 1])
     }
 
     path_moves_left(a, b, arc, 0, j)
@@ -162,7 +154,6 @@ proof fn corner_is_left_of_step(closed: [Point], rightmost: Int, i: Int, j: Int)
 
   spec lower = closed[..=rightmost]
   spec upper = closed[rightmost..]
-  prove closed[j] == if j < rightmost { lower[j] } else { upper[j - rightmost] }
   if i < rightmost {
     both_arcs_are_left(lower, upper, true, i)
   } else {
@@ -179,9 +170,5 @@ proof fn two_arcs_have_no_dent(ring: [Point], closed: [Point], rightmost: Int) {
     every j in 0..ring.size { exact_turn(closed[i], closed[i + 1], closed[j]) >= 0 }
   } by {
     corner_is_left_of_step(closed, rightmost, i, j)
-  }
-
-  prove every i in 0..ring.size {
-    ring_edges(ring)[i].from == closed[i] and ring_edges(ring)[i].to == closed[i + 1]
   }
 }

@@ -5,10 +5,6 @@ import ./polygons { Polygon }
 import ./rules { covers, depth, has_no_dent, is_on, laps, polygon_area, ring_area }
 import ./spots { Spot, crossing, right_of, side, winding }
 
-proof fn opposite_edges_cancel(a: Point, b: Point, spot: Spot) {
-  claim crossing(a, b, spot) + crossing(b, a, spot) == 0
-}
-
 proof fn triangle_never_subtracts(a: Point, b: Point, c: Point, spot: Spot) {
   require exact_turn(a, b, c) >= 0
   claim crossing(a, b, spot) + crossing(b, c, spot) + crossing(c, a, spot) >= 0
@@ -29,9 +25,7 @@ proof fn part_of_fan_never_subtracts(ring: [Point], count: Int, spot: Spot) {
   if count > 0 {
     part_of_fan_never_subtracts(ring, count - 1, spot)
     prove ring_edges(ring)[count - 1] == Edge { from: ring[count - 1], to: ring[count] }
-    prove exact_turn(ring[count - 1], ring[count], ring[0]) >= 0
     triangle_never_subtracts(ring[0], ring[count - 1], ring[count], spot)
-    opposite_edges_cancel(ring[0], ring[count - 1], spot)
   }
 }
 
@@ -69,8 +63,6 @@ proof fn points_on_an_edge_line_up(edge: Edge, p: Point, q: Point) {
   spec b = edge.to
   prove exact_turn(a, p, q) * (b.x - a.x)
     == exact_turn(a, b, q) * (p.x - a.x) - exact_turn(a, b, p) * (q.x - a.x)
-  prove exact_turn(a, p, q) * (b.y - a.y)
-    == exact_turn(a, b, q) * (p.y - a.y) - exact_turn(a, b, p) * (q.y - a.y)
 }
 
 // A triangle that's flat never subtracts in either direction, so it's nothing.
@@ -80,9 +72,6 @@ proof fn flat_triangle_is_empty(a: Point, b: Point, c: Point, spot: Spot) {
 
   triangle_never_subtracts(a, b, c, spot)
   triangle_never_subtracts(a, c, b, spot)
-  opposite_edges_cancel(a, b, spot)
-  opposite_edges_cancel(b, c, spot)
-  opposite_edges_cancel(a, c, spot)
 }
 
 pub proof fn last_step(path: [Point], spot: Spot) {
@@ -112,16 +101,6 @@ spec fn pieces_before(pieces: [Piece], number: Int) -> [Piece] {
   pieces.filter(piece => 0 <= piece.polygon < number)
 }
 
-proof fn one_more_polygon(pieces: [Piece], number: Int, of_piece: fn(Piece) -> Int) {
-  require number >= 0
-  claim pieces_before(pieces, number + 1).sum(of_piece)
-    == pieces_before(pieces, number).sum(of_piece) + pieces_from(pieces, number).sum(of_piece)
-
-  if pieces.size > 0 {
-    one_more_polygon(pieces[..pieces.size - 1], number, of_piece)
-  }
-}
-
 // A total over the pieces can be added up a polygon at a time.
 proof fn sum_by_polygon(
   pieces: [Piece],
@@ -137,7 +116,6 @@ proof fn sum_by_polygon(
 
   if polygons.size > 0 {
     sum_by_polygon(pieces, polygons[..polygons.size - 1], of_piece, of_polygon)
-    one_more_polygon(pieces, polygons.size - 1, of_piece)
   }
 }
 
@@ -204,7 +182,6 @@ pub proof fn laps_become_counts(pieces: [Piece], polygons: [Polygon], spot: Spot
     piece => laps(piece.corners, spot),
     polygon => depth(polygon, spot),
   )
-  prove pieces_before(pieces, polygons.size) == pieces
   count_follows_sum(pieces, spot)
   prove every number, polygon in polygons {
     pieces_from(pieces, number).count(piece => covers(piece.corners, spot)) == depth(polygon, spot)

@@ -113,8 +113,6 @@ spec fn is_past(point: Point, spot: Spot) -> Int {
 
 proof fn order_is_kept(p: Point, q: Point, spot: Spot) {
   claim (right_of(q, spot) - right_of(p, spot)).sign() == (q.x - p.x).sign()
-
-  prove right_of(q, spot) - right_of(p, spot) == (q.x - p.x) * spot.scale
 }
 
 proof fn path_passes_under_once(path: [Point], spot: Spot) {
@@ -172,7 +170,6 @@ proof fn detour_never_subtracts(a: Point, b: Point, path: [Point], spot: Spot) {
   claim share(a, b, a, path[path.size - 1], spot) <= winding(path_edges(path), spot)
   claim share(a, b, a, b, spot) == crossing(a, b, spot)
 
-  order_is_kept(a, b, spot)
   if path.size > 1 {
     detour_never_subtracts(a, b, path[..path.size - 1], spot)
     coverage.last_step(path, spot)

@@ -36,28 +36,20 @@ proof fn has_a_partner(edges: [Edge], one: Edge) {
   require are_paired(edges), edges.has(one)
   claim edges.has(one.reversed())
 
-  spec rightward = edges.filter(edge => edge.from < edge.to)
   spec leftward = edges.filter(edge => edge.to < edge.from)
-  if one.from < one.to {
-    prove rightward.has(one)
-    prove all_reversed(leftward).has(one)
-    prove leftward.has(one.reversed())
-  } else if one.to < one.from {
-    prove leftward.has(one)
-    prove all_reversed(leftward).has(one.reversed())
-    prove rightward.has(one.reversed())
-  }
+  if one.to < one.from { prove all_reversed(leftward).has(one.reversed()) }
 }
 
 proof fn pairs_cancel(edges: [Edge], spot: Spot) {
   require are_paired(edges)
   claim winding(edges, spot) == 0
 
-  spec rightward = edges.filter(edge => edge.from < edge.to)
   spec leftward = edges.filter(edge => edge.to < edge.from)
   directions_add_up(edges, spot)
   reversing_negates(leftward, spot)
-  prove winding(rightward, spot) == winding(all_reversed(leftward), spot)
+
+  // The rightward edges are just the leftward ones, reversed and reordered.
+  prove winding(edges.filter(edge => edge.from < edge.to), spot) == -winding(leftward, spot)
 }
 
 proof fn directions_add_up(edges: [Edge], spot: Spot) {

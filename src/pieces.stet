@@ -37,14 +37,8 @@ fn owners_of(pieces: [Piece]) -> Map<Edge, Int> {
 
   var owners = Map<Edge, Int>()
   for at, piece in pieces {
-    invariant every edge, owner in owners { 0 <= owner < at and has_edge(pieces[owner], edge) }
-    invariant every done in 0..at {
-      every edge in ring_edges(pieces[done].corners) { owners.get(edge) == done }
-    }
-
     edges = edges_of(piece.corners)
     for count, side in edges {
-      invariant every edge, owner in owners { 0 <= owner <= at and has_edge(pieces[owner], edge) }
       invariant every done in 0..at {
         every edge in ring_edges(pieces[done].corners) { owners.get(edge) == done }
       }

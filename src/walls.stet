@@ -36,7 +36,6 @@ pub fn given_edges(polygon: Polygon) -> List<Edge> {
 
   var edges = turned(polygon.outline, counterclockwise: true)
   for at, hole in polygon.holes {
-    invariant every edge in edges { has_either_way(polygon_edges(polygon), edge) }
     invariant every spot: Spot {
       winding(edges, spot)
         == laps(polygon.outline, spot) - polygon.holes[..at].sum(done => laps(done, spot))
@@ -60,7 +59,6 @@ fn split(edge: Edge, corners: [Point]) -> List<Edge> {
   claim every spot: Spot { winding(result, spot) == crossing(edge.from, edge.to, spot) }
 
   path = [edge.from] + corners.filter(corner => touches(corner, edge)) + [edge.to]
-  prove every point in path { is_on(point, edge) }
   prove every spot: Spot {
     winding(path_edges(path), spot) == crossing(edge.from, edge.to, spot)
   } by {
@@ -74,8 +72,6 @@ proof fn parts_are_walls(part: Edge, edge: Edge, polygon: Polygon) {
   require has_either_way(polygon_edges(polygon), edge)
   require is_on(part.from, edge), is_on(part.to, edge)
   claim is_wall(part, polygon)
-
-  prove is_on(part.from, edge.reversed()) and is_on(part.to, edge.reversed())
 }
 
 // Returns the given edges, split wherever a corner touches one.
