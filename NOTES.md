@@ -14,17 +14,21 @@
 4. Two pieces are merged only if the result is convex and within my corner limit.
 5. Every corner of a piece is one of my original corners.
 6. The shared edges are exactly the edges that two pieces have in common.
-7. A shape that can't be cut is refused with a reason, and never cut wrongly.
+7. A shape that can't be cut is refused with a reason, and never cut wrongly. The flaw that's
+   reported is really there, at the place that's given.
+8. The pieces with a polygon's number cover just that polygon.
 
 ## Other rules
 - A corner that's repeated at once, or repeated at the end to close the ring, counts once. A ring
   needs three corners after that.
 - Where a corner touches the middle of another edge, it becomes a corner of the pieces along that edge.
-- A ring may touch itself at a point, but may not cross itself there.
+- A ring may touch itself at a point, but may not cross itself there, even if the lobes that
+  meet there wouldn't overlap.
 - Pieces of different polygons are never merged, and never share an edge.
 - Pieces are listed by polygon, and then by their corners, which start from the leftmost (the lowest
   of those, in a tie). Shared edges are listed by their pieces.
 - A list of no polygons gives no pieces. An unknown field, or a number such as 1.0, is refused.
+- Two different rings that cross only at corners are refused as a stray hole or as an overlap.
 - Only one flaw is reported, and then nothing is printed or drawn.
 - `--svg` replaces an existing file, unless it's the FILE that's being read.
 - The drawing is 800 pixels on its longer side, plus a margin. Original edges are thick, and shared

@@ -35,30 +35,48 @@ points, but they may not cross or run along each other, and polygons may not ove
 Going along a shared edge from `from` to `to`, the first of its `pieces` is on the left. Both are
 numbered from 0. Areas are exact.
 
-**Exit codes.** 1 means that the input was refused, with a message that says where and why. 2 means
-a wrong option, or a file that couldn't be read or written.
+**Exit codes.** 1 means that the input was refused, with a message that says where and why. A
+crossing is given as the whole point nearest to it. 2 means a wrong option, or a file that couldn't
+be read or written.
 
-**Speed.** 100,000 corners take a second or two, and a million scattered among holes about 12 s and
+**Speed.** 100,000 corners take a second or two, and a million scattered among holes about 15 s and
 600 MB. For very long combs and corridors, the time grows with the square of the corners: the
 slowest that were tried took 10 s for 100,000 and 70 s for 500,000.
 
 ## How sure it is
 
-**Checked on every run,** in exact arithmetic. If the check ever failed, the program would stop with
-exit code 101 and print no pieces.
-- Each piece is convex, has an area above zero, is within the limit and has only original corners.
-- The pieces' areas add up exactly to the original's.
-- The pieces' edges pair off, apart from just those of the boundary.
+**Checked on every run.** Every cut goes through a final check, in exact arithmetic. If that ever
+failed, the program would stop with exit code 101 and print no pieces. It's proved that the check
+can't be skipped, and that a cut which passes it keeps each of these rules (the claims on `cut` in
+src/cutter.stet, in terms that src/rules.stet defines).
+- No piece has a dent: none of its corners is on the outer side of any of its edges.
+- Each piece has an area above zero, is within the corner limit and has only original corners.
+- The areas add up exactly to the original's, for each polygon and in all.
+- No point is in two pieces, even those of different polygons.
+- A point that's inside a polygon's outline and outside its holes is in a piece with that polygon's
+  number, and no other point is. That's about the rings that you gave.
+- Each edge of a piece lies along its polygon's outline or a hole, or is a whole edge of a neighbor.
+
+Listing the shared edges also checks that no two pieces have the same edge the same way around, and
+that neighbors are two different pieces of one polygon.
+
+In these rules, "inside" is counted by how often a ring goes around the point, for points with any
+fractions as coordinates. That's the usual meaning unless a ring crosses itself, and refusing such a
+ring is only tested. A point that's right on an edge counts for just one side of it.
 
 **Proved.**
-- The cutter returns no pieces that haven't passed that check.
-- Pieces that pass it never overlap, leave no gap and don't stick out: a point that the boundary
-  goes around once is in exactly one piece, and a point outside is in none (src/coverage.stet).
+- The shared edges are exactly those that two pieces have in common, each listed once, with the
+  earlier piece on its left.
+- The pieces that go into the JSON and the drawing are the cut of the polygons that were read, with
+  the limit that you chose.
+- Given two edges, the test of whether they cross is exact, and the place that it gives is the whole
+  point nearest to where they do. Picking the two edges is only tested.
 - The test of whether three corners turn left, turn right or lie in a line is exact, and can't
   overflow.
 
 **Only tested,** mostly against a slow model on crowded little grids, and on shapes of 100,000 corners.
-- Every valid shape gets cut, and every other is refused. That includes finding the boundary that the
-  proof speaks of, and that it goes around no point twice.
+- Every valid shape gets cut, and so passes the final check. Every other is refused.
+- The rings that a refusal names really have that flaw, at the place that it gives.
 - No two pieces are left that could be merged.
-- The shared edges, each piece's polygon number, the JSON and the drawing are right.
+- The pieces and the shared edges are listed in order.
+- The JSON is read and written rightly, and the drawing is right.

@@ -1,4 +1,5 @@
-// Checks a finished cut, without relying on how it was made. It's fast enough to run every time.
+// Checks a finished cut against the given polygons, without relying on how it was made. It's fast
+// enough to run every time.
 import ./convex { is_convex }
 import ./coverage
 import ./geometry { Edge, edges_of }
@@ -104,6 +105,8 @@ fn uses_only_given_corners(pieces: [Piece], polygons: [Polygon]) -> Bool {
   pieces.all(piece => piece.corners.all(corner => given.has(corner)))
 }
 
+// What this shows is claimed in src/cutter.stet. Wrong hints in `outside` can't make a wrong cut
+// pass.
 pub fn is_right(pieces: [Piece], polygons: [Polygon], outside: Outside, limit: Int) -> Bool {
   pieces.all(piece => is_good_piece(piece, limit) and 0 <= piece.polygon < polygons.size)
     and uses_only_given_corners(pieces, polygons)
