@@ -31,3 +31,11 @@ expect_text err 'no such file or folder'
 
 expect_exit 0 "$PROGRAM" --help
 expect_text out usage
+
+cp in shape
+expect_exit 2 "$PROGRAM" --svg shape < shape
+expect_text err '--svg names the input file'
+cmp in shape
+
+expect_exit 2 "$PROGRAM" in --svg out
+expect_text err '--svg names the file that the pieces are printed to'
