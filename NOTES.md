@@ -30,6 +30,7 @@
 - A list of no polygons gives no pieces. An unknown field, or a number such as 1.0, is refused.
 - Two different rings that cross only at corners are refused as a stray hole or as an overlap.
 - Only one flaw is reported, and then nothing is printed or drawn.
-- `--svg` replaces an existing file, unless it's the FILE that's being read.
+- `--svg` replaces an existing file, unless the shape is being read from it or the pieces are being
+  printed to it, even by `<` or `>`. A file at the far end of a pipe can't be seen, and is replaced.
 - The drawing is 800 pixels on its longer side, plus a margin. Original edges are thick, and shared
   edges are thin.

@@ -23,7 +23,18 @@ Options is cli.Cli {
   file as "FILE", max_corners as "-m --max-corners N", svg as "--svg OUT"
 }
 
-data WouldOverwriteInput {}
+table Clash | message: Str {
+  input     | "--svg names the input file"
+  output    | "--svg names the file that the pieces are printed to"
+}
+
+// Saving the drawing replaces a file, which would lose the shape or the pieces if they're in it.
+// A pipe or a device is only written to.
+fn refuse_clash(options: Options, svg: Path) {
+  if io.stat(svg)?.kind != :file { return }
+  if io.is_same_file(options.file?.path() else "/dev/stdin", svg) { fail Clash.input }
+  if io.is_same_file("/dev/stdout", svg) { fail Clash.output }
+}
 
 fn run(options: Options) {
   // The pieces that are printed and drawn are a cut of the polygons that were read, within the
@@ -40,10 +51,7 @@ fn run(options: Options) {
     last document.result_json returned text and text.bytes == bytes
   }
 
-  if (options.file?.path(), options.svg) is (some(input), some(svg))
-      and io.is_same_file(input, svg.path()) {
-    fail WouldOverwriteInput {}
-  }
+  if options.svg is some(svg) { refuse_clash(options, svg.path()) }
 
   source = io.reader_or_stdin(options.file?.path()).read_all()
   pieces = cutter.cut(document.read_polygons(source), options.max_corners)
@@ -64,7 +72,7 @@ fn main() -> u8 {
     return match e {
       Flaw(flaw) => report(1, flaw.message())
       json.Error(mistake) => report(1, "{mistake}")
-      WouldOverwriteInput(_) => report(2, "--svg names the input file")
+      Clash(clash) => report(2, clash.message)
       io.Error(failure) => report(2, "{failure}")
     }
   }

@@ -35,6 +35,7 @@ expect_text out usage
 cp in shape
 expect_exit 2 "$PROGRAM" --svg shape < shape
 expect_text err '--svg names the input file'
+expect_exit 2 "$PROGRAM" --svg shape <> shape
 cmp in shape
 
 expect_exit 2 "$PROGRAM" in --svg out
