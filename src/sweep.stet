@@ -2,6 +2,7 @@
 // flaws and a bridge for each hole. Corners with the same x are visited from the bottom up, as if
 // the line were tilted a little, so a vertical edge needs no special case.
 import graph { UnionFind }
+import ./block_list { BlockList }
 import ./crossings { crossing_of }
 import ./geometry { Edge, Point, edges_of, turn }
 import ./polygons { Flaw, Polygon, Ring, rings_of }
@@ -74,7 +75,7 @@ type Sweep {
   rings: List<Ring>,
   regions: List<Region>,
   outside: Outside = Outside {},
-  active: List<Span> = [],  // the spans that the line is cutting, from bottom to top
+  active: BlockList<Span> = BlockList(),  // the spans that the line is cutting, from bottom to top
   tips: List<Tip> = [],
   touching: UnionFind = UnionFind(),  // groups of rings that touch
 
@@ -193,9 +194,9 @@ fn Sweep.note_outside(edit self, point: Point, below: Span?, arriving: [Span], a
 fn Sweep.visit(edit self, point: Point, starting: [Span]) {
   low = @active.partition_point(span => span.side_of(point) > 0)
   high = @active.partition_point(span => span.side_of(point) >= 0)
-  below: Span? = @active.get(low - 1)
-  above: Span? = @active.get(high)
-  arriving = copy @active[low..high]
+  below: Span? = @active.before(low)
+  above: Span? = @active.after(high)
+  arriving = @active.between(low, high)
   leaving = @leaving(arriving, starting, point)
 
   @refuse_crossing(below, leaving.first() else above)
@@ -214,7 +215,7 @@ fn Sweep.visit(edit self, point: Point, starting: [Span]) {
     @tips.push(Tip { ring: leaving[0].ring, bridge: bridge_from(point, below) })
   }
 
-  if low > 0 { @active[low - 1].latest = point }
+  if edit @active.before(low) is some(span) { span.latest = point }
   @active.replace_range(low, high, leaving)
 }
 
