@@ -79,7 +79,7 @@ def growth(small, large):
 
 def main():
     slow = []
-    for shape, direction in itertools.product(SHAPES, DIRECTIONS):
+    for shape, direction in [*itertools.product(SHAPES, DIRECTIONS), (fence, (3, 2))]:
         ratio = growth(turned(shape(SMALL), direction), turned(shape(LARGE), direction))
         print(f"{shape.__name__} toward {direction}: {ratio:.0f} times as long", flush=True)
         if ratio > MOST_GROWTH:
