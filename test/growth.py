@@ -48,7 +48,7 @@ def maze(count):
 SHAPES = [saw, fence, avenue, maze]
 
 # Where the x axis is turned to.
-DIRECTIONS = [(1, 0), (0, 1), (-1, 0)]
+DIRECTIONS = [(1, 0), (0, 1), (-1, 0), (1, 1), (3, 2), (-1009, 314)]
 
 
 def turned(rings, direction):
@@ -79,7 +79,7 @@ def growth(small, large):
 
 def main():
     slow = []
-    for shape, direction in [*itertools.product(SHAPES, DIRECTIONS), (fence, (3, 2))]:
+    for shape, direction in itertools.product(SHAPES, DIRECTIONS):
         ratio = growth(turned(shape(SMALL), direction), turned(shape(LARGE), direction))
         print(f"{shape.__name__} toward {direction}: {ratio:.0f} times as long", flush=True)
         if ratio > MOST_GROWTH:
