@@ -1,4 +1,4 @@
-// Draws the pieces as an SVG picture. This is the only place where a coordinate is rounded.
+// Draws the pieces as an SVG picture. Its coordinates are rounded, unlike those of the JSON.
 import markup
 import ./geometry { Bounds, Edge, Point, edges_of, origin }
 import ./pieces { Piece, SharedEdge, shared_edges }

@@ -1,6 +1,6 @@
 // Cuts one ring into triangles by clipping ears. An ear is a corner that turns left, and whose
 // triangle with its two neighbors holds no other corner.
-import ./geometry { Bounds, Edge, Point, turn }
+import ./geometry { Edge, Point, turn }
 import ./point_tree { PointTree }
 
 // Its corners run counterclockwise.
@@ -18,14 +18,7 @@ fn Triangle.is_blocked_by(self, point: Point) -> Bool {
 }
 
 fn Triangle.is_blocked(self, dents: PointTree) -> Bool {
-  around = Bounds.around([@a, @b, @c]) else panic("a triangle has corners")
-  dents.any(
-    bounds => bounds.meets(around)
-      and bounds.reaches_left_of(@a, @b)
-      and bounds.reaches_left_of(@b, @c)
-      and bounds.reaches_left_of(@c, @a),
-    dent => @is_blocked_by(dent),
-  )
+  dents.any(frame => frame.may_meet(@a, @b, @c), dent => @is_blocked_by(dent))
 }
 
 // A corner's neighbors among the corners that remain, as positions in the ring.

@@ -93,17 +93,3 @@ pub fn Bounds.around(points: [Point]) -> Bounds? {
 
 pub fn Bounds.width(self) -> Int { @high.x - @low.x }
 pub fn Bounds.height(self) -> Int { @high.y - @low.y }
-
-pub fn Bounds.meets(self, other: Bounds) -> Bool {
-  @low.x <= other.high.x
-    and other.low.x <= @high.x
-    and @low.y <= other.high.y
-    and other.low.y <= @high.y
-}
-
-// True if some part is on the line from a to b, or to its left.
-pub fn Bounds.reaches_left_of(self, a: Point, b: Point) -> Bool {
-  x = if b.y > a.y { @low.x } else { @high.x }
-  y = if b.x > a.x { @high.y } else { @low.y }
-  turn(a, b, Point { x, y }) >= 0
-}

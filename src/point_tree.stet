@@ -1,39 +1,42 @@
-// A k-d tree of points, for finding one in a small area without looking at them all.
+// A k-d tree of points, for finding one in a small area without looking at them all. Each node has
+// axes of its own, so it's as fast however the shape is turned.
 import sorted
-import ./geometry { Bounds, Point }
+import ./frame { Frame }
+import ./geometry { Point }
 
-const leaf_size = 8
+const leaf_size = 16
 
 // Node 1 holds all of the points. The two halves of node n's points are nodes 2n and 2n + 1.
-pub type PointTree { points: List<Point>, bounds: List<Bounds?> }
+pub type PointTree { points: List<Point>, frames: List<Frame?> }
 
 pub fn PointTree.new(take points: List<Point>) -> PointTree {
-  var tree = PointTree { points, bounds: [] }
-  tree.arrange(1, 0, tree.points.size, by_x: true)
+  var tree = PointTree { points, frames: [] }
+  tree.arrange(1, 0, tree.points.size, may_part_rows: false)
   tree
 }
 
-// The axes take turns. Always halving the longer side would leave the two walls of a corridor in
-// every node, and a thin triangle between them would then visit them all.
-fn PointTree.arrange(edit self, node: Int, from: Int, to: Int, by_x: Bool) {
-  @bounds.grow_to(node + 1, none)
-  bounds = Bounds.around(@points[from..to]) else return
-  @bounds[node] = bounds
+// Every second split may part rows. Always halving the longer side would leave the two walls of a
+// corridor in every node, and a thin triangle between them would then visit them all.
+fn PointTree.arrange(edit self, node: Int, from: Int, to: Int, may_part_rows: Bool) {
+  @frames.grow_to(node + 1, none)
+  frame = Frame.around(@points[from..to]) else return
+  @frames[node] = frame
   if to - from <= leaf_size { return }
 
   middle = (from + to) / 2
-  sorted.select_nth(edit @points[from..to], middle - from, (a, b) => if by_x {
-    a < b
+  parts_rows = may_part_rows and frame.has_lanes(@points[from..to])
+  sorted.select_nth(edit @points[from..to], middle - from, (a, b) => if parts_rows {
+    frame.across(a) < frame.across(b)
   } else {
-    (a.y, a.x) < (b.y, b.x)
+    frame.along(a) < frame.along(b)
   })
 
-  @arrange(2 * node, from, middle, not by_x)
-  @arrange(2 * node + 1, middle, to, not by_x)
+  @arrange(2 * node, from, middle, not may_part_rows)
+  @arrange(2 * node + 1, middle, to, not may_part_rows)
 }
 
-// True if any point matches. `may_hold` has to be true of all bounds that hold a point that does.
-pub fn PointTree.any(self, may_hold: fn(Bounds) -> Bool, matches: fn(Point) -> Bool) -> Bool {
+// True if any point matches. `may_hold` has to be true of each frame around a point that does.
+pub fn PointTree.any(self, may_hold: fn(Frame) -> Bool, matches: fn(Point) -> Bool) -> Bool {
   @any_in(1, 0, @points.size, may_hold, matches)
 }
 
@@ -42,11 +45,11 @@ fn PointTree.any_in(
   node: Int,
   from: Int,
   to: Int,
-  may_hold: fn(Bounds) -> Bool,
+  may_hold: fn(Frame) -> Bool,
   matches: fn(Point) -> Bool,
 ) -> Bool {
-  bounds = @bounds[node] else return false
-  if not may_hold(bounds) { return false }
+  frame = @frames[node] else return false
+  if not may_hold(frame) { return false }
   if to - from <= leaf_size { return @points[from..to].any(matches) }
 
   middle = (from + to) / 2

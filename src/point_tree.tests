@@ -7,7 +7,7 @@ test "the tree finds just the points that it was given" (seed: u64, count: u8) {
   tree = PointTree(points)
   for cell in 0..256 {
     wanted = point(cell % 16, cell / 16)
-    area = Bounds { low: wanted, high: wanted }
-    expect tree.any(bounds => bounds.meets(area), found => found == wanted) == points.has(wanted)
+    expect tree.any(frame => frame.may_meet(wanted, wanted, wanted), found => found == wanted)
+      == points.has(wanted)
   }
 }
