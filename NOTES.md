@@ -6,6 +6,10 @@
   edge. The price is more pieces for an outline with many corners in a line.
 - **May outlines and holes touch?** Here they may touch at points, as the tiles of a map do
   diagonally. Edges that run along each other are refused, even those of two separate polygons.
+- **Should one polygon's corner split another's edge?** Here it does, where it touches that edge. So
+  a triangle becomes two pieces under a limit of 3, if a neighbor touches the middle of its side.
+- **How short is "a short list"?** Here no two pieces could be merged, but the list isn't the
+  shortest. One corridor of posts gets 33,335 pieces lying down and 41,549 upright.
 
 ## Rules that must always hold
 1. No piece has a dent.

@@ -39,9 +39,9 @@ numbered from 0. Areas are exact.
 crossing is given as the whole point nearest to it. 2 means a wrong option, or a file that couldn't
 be read or written.
 
-**Speed.** 100,000 corners take a second or two, and a million scattered among holes about 15 s and
-600 MB. For very long combs and corridors, the time grows with the square of the corners: the
-slowest that were tried took 10 s for 100,000 and 70 s for 500,000.
+**Speed.** 100,000 corners take a second or two, however the shape is turned. A million take about
+600 MB, and usually 10 to 20 s. The slowest that were tried, a starburst and a square grid of holes,
+took 40 s and 70 s for a million.
 
 ## How sure it is
 
@@ -50,7 +50,8 @@ failed, the program would stop with exit code 101 and print no pieces. It's prov
 can't be skipped, and that a cut which passes it keeps each of these rules (the claims on `cut` in
 src/cutter.stet, in terms that src/rules.stet defines).
 - No piece has a dent: none of its corners is on the outer side of any of its edges.
-- Each piece has an area above zero, is within the corner limit and has only original corners.
+- Each piece has an area above zero, is within the corner limit and has only original corners. One
+  of those may be from another polygon, where that touches the piece's edge.
 - The areas add up exactly to the original's, for each polygon and in all.
 - No point is in two pieces, even those of different polygons.
 - A point that's inside a polygon's outline and outside its holes is in a piece with that polygon's
@@ -79,4 +80,7 @@ ring is only tested. A point that's right on an edge counts for just one side of
 - The rings that a refusal names really have that flaw, at the place that it gives.
 - No two pieces are left that could be merged.
 - The pieces and the shared edges are listed in order.
-- The JSON is read and written rightly, and the drawing is right.
+- The JSON is read rightly, and the printed JSON and the drawing show the pieces and shared edges
+  that were found. The rules above stop short of that text.
+- Saving the drawing never replaces the file that's being read or printed to.
+- For long saws, fences and spirals, the time grows about as the corners do.
