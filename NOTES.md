@@ -1,15 +1,7 @@
 # Notes
 
 ## Open questions about the spec
-- **Does a corner on a straight line count toward the corner limit?** Here it does. Every corner is
-  kept, so neighbors always share a whole edge and no corner lands in the middle of another piece's
-  edge. The price is more pieces for an outline with many corners in a line.
-- **May outlines and holes touch?** Here they may touch at points, as the tiles of a map do
-  diagonally. Edges that run along each other are refused, even those of two separate polygons.
-- **Should one polygon's corner split another's edge?** Here it does, where it touches that edge. So
-  a triangle becomes two pieces under a limit of 3, if a neighbor touches the middle of its side.
-- **How short is "a short list"?** Here no two pieces could be merged, but the list isn't the
-  shortest. One corridor of posts gets 33,335 pieces lying down and 41,549 upright.
+None.
 
 ## Rules that must always hold
 1. No piece has a dent.
@@ -21,20 +13,40 @@
 7. A shape that can't be cut is refused with a reason, and never cut wrongly. The flaw that's
    reported is really there, at the place that's given.
 8. The pieces with a polygon's number cover just that polygon.
+9. Wherever two pieces touch along a line, whatever their polygons, that line is made of whole edges
+   of both, and each is listed once as shared.
+10. Two pieces have the same zone exactly when I can walk from one to the other across shared edges.
+
+All of them hold with `--map` too.
 
 ## Other rules
 - A corner that's repeated at once, or repeated at the end to close the ring, counts once. A ring
   needs three corners after that.
-- Where a corner touches the middle of another edge, it becomes a corner of the pieces along that edge.
+- A corner on a straight line is kept, and counts toward the limit.
+- Where a corner touches the middle of another edge, even another polygon's, it becomes a corner of
+  the pieces along that edge.
+- The list is short enough when no two pieces of one polygon could be merged.
 - A ring may touch itself at a point, but may not cross itself there, even if the lobes that
   meet there wouldn't overlap.
-- Pieces of different polygons are never merged, and never share an edge.
+- Pieces of different polygons are never merged. They share an edge only with `--map`.
 - Pieces are listed by polygon, and then by their corners, which start from the leftmost (the lowest
-  of those, in a tie). Shared edges are listed by their pieces.
+  of those, in a tie). Shared edges are listed by their pieces, and then by `from`: x, and then y.
 - A list of no polygons gives no pieces. An unknown field, or a number such as 1.0, is refused.
 - Two different rings that cross only at corners are refused as a stray hole or as an overlap.
 - Only one flaw is reported, and then nothing is printed or drawn.
 - `--svg` replaces an existing file, unless the shape is being read from it or the pieces are being
   printed to it, even by `<` or `>`. A file at the far end of a pipe can't be seen, and is replaced.
-- The drawing is 800 pixels on its longer side, plus a margin. Original edges are thick, and shared
-  edges are thin.
+- The drawing is 800 pixels on its longer side, plus a margin. An edge with a piece on one side only
+  is thick, a border between two polygons is dashed, and an edge inside a polygon is thin.
+
+## Other rules with `--map`
+- Edges of different rings may run along each other. A ring still may not run along itself.
+- Where a hole runs along its outline or another hole, that stretch is no edge of the polygon. It
+  isn't drawn, and other polygons may cross it.
+- Holes may split a polygon into parts, which keep its number, or leave it with no pieces.
+- All that's asked of two polygons is that their areas don't overlap.
+- A corner that doesn't touch its own polygon's area is dropped, and splits nothing.
+- Zones are numbered from 0, in the order of their first pieces. Touching at a point joins nothing.
+- A refusal never names what `--map` allows. A ring that's given twice is refused as an overlap, or
+  as a hole inside another.
+- A shape that's cut without `--map` gets the same pieces and shared edges with it.
