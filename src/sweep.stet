@@ -5,7 +5,7 @@ import graph { UnionFind }
 import ./block_list { BlockList }
 import ./crossings { crossing_of }
 import ./geometry { Edge, Point, edges_of, turn }
-import ./polygons { Flaw, Polygon, Ring, rings_of }
+import ./polygons { Flaw, Polygon, RingName, rings_of }
 
 // One polygon's boundary, with its inside on the left. An edge is split wherever a corner touches
 // it, so edges meet only at their ends. The bridges cross the inside, and link every hole to the
@@ -26,13 +26,20 @@ pub data Outside {
 // There's a region for each polygon.
 pub data Survey { regions: List<Region>, outside: Outside }
 
+// Edges of one ring that are joined end to end, with the polygon's inside on their left.
+data Chain { name: RingName, edges: List<Edge> }
+
+fn chains_of(polygons: [Polygon]) -> List<Chain> {
+  rings_of(polygons).map(ring => Chain { name: ring.name, edges: edges_of(ring.corners) })
+}
+
 // An edge as the sweep meets it, with left < right. The inside is above a floor, and below any
 // other.
 data Span {
   left: Point,
   right: Point,
-  ring: Int,
-  position: u32,  // of its whole edge in that ring
+  chain: Int,
+  position: u32,  // of its whole edge in that chain
   is_floor: Bool,
   latest: Point,  // the last corner that was visited from this span up to the next
 }
@@ -46,16 +53,16 @@ fn Span.edge_until(self, point: Point) -> Edge {
   if @is_floor { Edge { from: @left, to: point } } else { Edge { from: point, to: @left } }
 }
 
-fn spans_of(rings: [Ring]) -> List<Span> {
+fn spans_of(chains: [Chain]) -> List<Span> {
   var spans = List<Span>()
-  for at, ring in rings {
-    for position, edge in edges_of(ring.corners) {
+  for at, chain in chains {
+    for position, edge in chain.edges {
       Edge { from, to } = edge
       left = min(from, to)
       spans.push(Span {
         left,
         right: max(from, to),
-        ring: at,
+        chain: at,
         position: u32(position),
         is_floor: from < to,
         latest: left,
@@ -69,37 +76,36 @@ fn spans_of(rings: [Ring]) -> List<Span> {
 
 // A corner that no edge reaches from the left. It has a bridge if a polygon's inside is on its
 // left.
-data Tip { ring: Int, bridge: Edge? }
+data Tip { chain: Int, bridge: Edge? }
 
 type Sweep {
-  rings: List<Ring>,
-  regions: List<Region>,
+  chains: List<Chain>,
+  parts: List<List<Edge>>,  // each chain's edges, split wherever a corner touches one
   outside: Outside = Outside {},
   active: BlockList<Span> = BlockList(),  // the spans that the line is cutting, from bottom to top
   tips: List<Tip> = [],
-  touching: UnionFind = UnionFind(),  // groups of rings that touch
+  touching: UnionFind = UnionFind(),  // groups of chains that touch
 
   // This waits until the sweep ends, since a crossing that's found later explains more.
   nesting_flaw: Flaw? = none,
 }
 
-fn Sweep.polygon_of(self, span: Span) -> Int { @rings[span.ring].name.polygon }
+fn Sweep.ring_of(self, span: Span) -> RingName { @chains[span.chain].name }
+fn Sweep.polygon_of(self, span: Span) -> Int { @ring_of(span).polygon }
 
-// The span's edge as its ring has it, before any corner split it.
-fn Sweep.whole_edge(self, span: Span) -> Edge {
-  corners = @rings[span.ring].corners
-  Edge { from: corners[span.position], to: corners[(span.position + 1) % corners.size] }
-}
+// The span's edge as its chain has it, before any corner split it.
+fn Sweep.whole_edge(self, span: Span) -> Edge { @chains[span.chain].edges[span.position] }
 
 // A ring may pass through a point several times. Each pass has two spans there, and is known by the
 // position of the edge that it leaves along.
 fn Sweep.pass_of(self, span: Span, point: Point) -> Int {
   if @whole_edge(span).to != point { return span.position }
-  (span.position + 1) % @rings[span.ring].corners.size
+  (span.position + 1) % @chains[span.chain].edges.size
 }
 
 fn Sweep.crossing(self, one: Span, other: Span, near: Point) -> Flaw {
-  :crossing(@rings[max(one.ring, other.ring)].name, @rings[min(one.ring, other.ring)].name, near)
+  (earlier, later) = (min(one.chain, other.chain), max(one.chain, other.chain))
+  :crossing(@chains[later].name, @chains[earlier].name, near)
 }
 
 // Two spans that cross are always next to each other at some corner before they do.
@@ -119,12 +125,12 @@ fn Sweep.refuse_tangle(self, arriving: [Span], leaving: [Span], point: Point) {
   var open_passes = Map<Int, List<Int>>()
   for span in around {
     pass = @pass_of(span, point)
-    edit open = open_passes.get_or_insert(span.ring, [])
+    edit open = open_passes.get_or_insert(span.chain, [])
     if open.last() == pass { _ = open.pop() } else { open.push(pass) }
   }
 
   for span in around {
-    if not open_passes[span.ring].is_empty() { fail @crossing(span, span, point) }
+    if not open_passes[span.chain].is_empty() { fail @crossing(span, span, point) }
   }
 }
 
@@ -139,7 +145,7 @@ fn Sweep.leaving(self, arriving: [Span], starting: [Span], point: Point) -> List
   for at in 1..leaving.size {
     (lower, upper) = (leaving[at - 1], leaving[at])
     if lower.side_of(upper.right) == 0 {
-      fail Flaw.edges_overlap(@rings[upper.ring].name, @rings[lower.ring].name, point)
+      fail Flaw.edges_overlap(@ring_of(upper), @ring_of(lower), point)
     }
   }
 
@@ -203,55 +209,61 @@ fn Sweep.visit(edit self, point: Point, starting: [Span]) {
   @refuse_crossing(leaving.last(), above)
   @nesting_flaw = @nesting_flaw else @find_nesting_flaw(below, leaving)
 
-  for span in arriving {
-    @regions[@polygon_of(span)].edges.push(span.edge_until(point))
-  }
+  for span in arriving { @parts[span.chain].push(span.edge_until(point)) }
 
   @note_outside(point, below, arriving, above)
 
   meeting = arriving + leaving
-  for span in meeting { _ = @touching.union(meeting[0].ring, span.ring) }
+  for span in meeting { _ = @touching.union(meeting[0].chain, span.chain) }
   if arriving.is_empty() {
-    @tips.push(Tip { ring: leaving[0].ring, bridge: bridge_from(point, below) })
+    @tips.push(Tip { chain: leaving[0].chain, bridge: bridge_from(point, below) })
   }
 
   if edit @active.before(low) is some(span) { span.latest = point }
   @active.replace_range(low, high, leaving)
 }
 
-// Rings that touch are linked already, so each group needs only the bridge of its leftmost tip.
-fn Sweep.add_bridges(edit self) {
-  var linked = Set<Int>()
-  for tip in @tips {
-    is_leftmost = linked.add(@touching.find(tip.ring))
-    if is_leftmost and tip.bridge is some(bridge) {
-      @regions[@rings[tip.ring].name.polygon].bridges.push(bridge)
-    }
-  }
-}
-
-// Fails with a Flaw if there is one. Rings may touch, but only at points.
-pub fn survey(polygons: [Polygon]) -> Survey {
-  rings = rings_of(polygons)
-  spans = spans_of(rings)
-  var corners = rings.flat_map(ring => ring.corners).sorted()
+// Fails if edges cross or run along each other, but only notes a flaw in how they nest.
+fn sweep_across(take chains: List<Chain>) -> Sweep {
+  spans = spans_of(chains)
+  var corners = chains.flat_map(chain => chain.edges.map(edge => edge.from)).sorted()
   corners.dedup()
 
-  var sweep = Sweep { rings, regions: List.filled(polygons.size, Region {}) }
-  var next = 0
+  parts = List.filled(chains.size, List<Edge>())
+  var sweep = Sweep { chains, parts }, next = 0
   for corner in corners {
     first = next
     while next < spans.size and spans[next].left == corner { next += 1 }
     sweep.visit(corner, spans[first..next])
   }
 
-  if sweep.nesting_flaw is some(flaw) { fail flaw }
-  sweep.add_bridges()
-
   // The corners were noted from left to right.
   for edge, edit facing in sweep.outside.facing {
     if edge.to < edge.from { facing.reverse() }
   }
 
-  Survey { regions: sweep.regions, outside: sweep.outside }
+  sweep
+}
+
+fn Sweep.into_survey(take self, polygon_count: Size) -> Survey {
+  if @nesting_flaw is some(flaw) { fail flaw }
+
+  var regions = List.filled(polygon_count, Region {})
+  for at, chain in @chains { regions[chain.name.polygon].edges.extend(@parts[at]) }
+
+  // Chains that touch are linked already, so each group needs only the bridge of its leftmost tip.
+  var linked = Set<Int>()
+  for tip in @tips {
+    is_leftmost = linked.add(@touching.find(tip.chain))
+    if is_leftmost and tip.bridge is some(bridge) {
+      regions[@chains[tip.chain].name.polygon].bridges.push(bridge)
+    }
+  }
+
+  Survey { regions, outside: take @outside }
+}
+
+// Fails with a Flaw if there is one. Rings may touch, but only at points.
+pub fn survey(polygons: [Polygon]) -> Survey {
+  sweep_across(chains_of(polygons)).into_survey(polygons.size)
 }
