@@ -31,8 +31,8 @@ fn pieces_of(regions: [Region], limit: CornerLimit) -> List<Piece> {
   pieces
 }
 
-// Fails with a Flaw if the polygons can't be cut.
-pub fn cut(polygons: [Polygon], limit: CornerLimit) -> List<Piece> {
+// Fails with a Flaw if the polygons can't be cut. Only in a map may edges run along each other.
+pub fn cut(polygons: [Polygon], limit: CornerLimit, is_map: Bool = false) -> List<Piece> {
   // Each piece names one of the given polygons.
   claim if succeeds {
     every piece in result { 0 <= piece.polygon < polygons.size }
@@ -95,7 +95,12 @@ pub fn cut(polygons: [Polygon], limit: CornerLimit) -> List<Piece> {
     result.sum(piece => ring_area(piece.corners)) == polygons.sum(polygon => polygon_area(polygon))
   }
 
-  Survey { regions, outside } = sweep.survey(polygons)
+  Survey { regions, outside } = if is_map {
+    sweep.survey_map(polygons)
+  } else {
+    sweep.survey(polygons)
+  }
+
   pieces = pieces_of(regions, limit)
   if not check.is_right(pieces, polygons, outside, limit) {
     panic("the pieces failed their final check, which is a bug in this program")

@@ -4,6 +4,20 @@ import ./pieces { shared_edges }
 import ./shapes { point, ring, shape }
 import ./geometry
 
+// Returns none if the map was refused, after comparing all that happened with the model.
+fn compare_map_with_model(polygons: [Polygon], limit: CornerLimit) -> List<Piece>? {
+  pieces = cut(polygons, limit, is_map: true) catch flaw {
+    expect not model.can_be_cut_as_map(polygons)
+    expect model.has_flaw_as_map(polygons, flaw)
+    return none
+  }
+
+  expect model.can_be_cut_as_map(polygons)
+  model.expect_right_pieces(polygons, limit, pieces)
+  model.expect_right_neighbors(pieces, limit, shared_edges(pieces, is_map: true))
+  pieces
+}
+
 // Returns whether the polygons were cut, after comparing all that happened with the model.
 fn compare_with_model(polygons: [Polygon], limit: CornerLimit) -> Bool {
   pieces = cut(polygons, limit) catch flaw {
@@ -15,6 +29,7 @@ fn compare_with_model(polygons: [Polygon], limit: CornerLimit) -> Bool {
   expect model.can_be_cut(polygons)
   model.expect_right_pieces(polygons, limit, pieces)
   model.expect_right_neighbors(pieces, limit, shared_edges(pieces))
+  expect cut(polygons, limit, is_map: true) == pieces
   true
 }
 
@@ -140,4 +155,55 @@ test "a shape is cut the same way at the largest size" (seed: u64) {
 
   expect cut([large], 8).map(piece => piece.corners)
     == cut(small, 8).map(piece => enlarged(piece.corners))
+}
+
+test "awkward maps follow every rule" {
+  awkward = each(
+    "0,0 4,0 4,4 0,4; 4,1 6,1 6,3 4,3 4,2; 4,3 6,3 6,9 4,9",
+    "0,0 9,0 9,9 0,9 / 3,3 6,3 6,6 3,6; 3,3 6,3 6,6 3,6",
+    "0,0 12,0 12,12 0,12 / 2,2 9,2 9,9 2,9; 2,2 9,2 9,9 2,9 / 4,4 6,4 5,6; 4,4 6,4 5,5",
+    "0,0 8,8 0,8; 2,2 12,2 12,12 / 9,4 10,4 10,6; 1,1 1,0 2,1 2,2",
+    "0,0 9,0 9,9 6,9 6,3 3,3 3,9 0,9; 0,9 9,9 9,12 0,12; 4,4 5,4 4,5",
+  )
+  expect compare_map_with_model(shape(awkward), each(3, 4, 5, 100)) is not none
+}
+
+// A rectangle or half of one, in either direction. These often lie side by side.
+fn tile(edit rng: random.Rng, grid: Int) -> List<geometry.Point> {
+  (x, y) = (rng.below(grid), rng.below(grid))
+  reach = rng.between(1, grid)
+  (right, top) =
+    (rng.between(x + 1, min(x + reach, grid)), rng.between(y + 1, min(y + reach, grid)))
+  var corners = ring("{x},{y} {right},{y} {right},{top} {x},{top}")
+  if rng.chance(0.4) { _ = corners.remove(rng.below(4)) }
+  if rng.chance(0.5) { corners.reverse() }
+  corners
+}
+
+// Adds a tile or a copy of a ring, as a hole or a polygon, or else grows as any shape does.
+fn grow_map(edit polygons: List<Polygon>, edit rng: random.Rng, grid: Int) {
+  if rng.chance(0.2) { return grow(edit polygons, edit rng, grid) }
+
+  rings = polygons.flat_map(polygon => [polygon.outline] + polygon.holes)
+  corners = if rng.chance(0.15) { rings[rng.below(rings.size)] } else { tile(edit rng, grid) }
+  if rng.chance(0.5) {
+    return polygons[rng.below(polygons.size)].holes.push(corners)
+  }
+
+  polygons.insert(rng.between(0, polygons.size), Polygon { outline: corners })
+}
+
+test "a growing map is cut or refused just as the model says" (
+  seed: u64,
+  grid: Grid,
+  limit: SmallLimit,
+) {
+  set_time_limit(120s)
+  var rng = random.new(seed)
+  var polygons: List<Polygon> = [Polygon { outline: tile(edit rng, grid) }]
+  for _ in 0..60 {
+    var grown = copy polygons
+    for _ in 0..=rng.below(2) { grow_map(edit grown, edit rng, grid) }
+    if compare_map_with_model(grown, limit) is not none { polygons = grown }
+  }
 }

@@ -41,12 +41,12 @@ fn list_json(items: [Text]) -> Text {
 }
 
 // Each piece and each shared edge gets one line, so that the result is easy to read and to compare.
-pub fn result_json(pieces: [Piece]) -> Text {
+pub fn result_json(pieces: [Piece], is_map: Bool) -> Text {
   """
     \{
       "area": {area_text(pieces.sum(piece => piece.double_area()))},
       "pieces": {list_json(pieces.map(piece_json))},
-      "shared_edges": {list_json(shared_edges(pieces).map(shared_edge_json))}
+      "shared_edges": {list_json(shared_edges(pieces, is_map).map(shared_edge_json))}
     }
 
     """

@@ -45,11 +45,11 @@ fn choose_colors(piece_count: Size, shared: [SharedEdge]) -> List<Int> {
 }
 
 // Shared edges are thin and the original edges are thick. Pointing at a piece shows its number.
-pub fn draw(pieces: [Piece]) -> Text {
+pub fn draw(pieces: [Piece], is_map: Bool = false) -> Text {
   bounds = Bounds.around(pieces.flat_map(piece => piece.corners))
     else Bounds { low: origin, high: origin }
   view = View { bounds }
-  shared = shared_edges(pieces)
+  shared = shared_edges(pieces, is_map)
   cuts = shared.map(found => found.edge)
   inner = Set.of(cuts + cuts.map(edge => edge.reversed()))
   boundary = pieces.flat_map(piece => edges_of(piece.corners)).filter(edge => not inner.has(edge))

@@ -16,6 +16,7 @@ import ./polygons { Flaw }
 data Options {
   file: cli.FileOrDash?,
   max_corners: CornerLimit = 8,  // the most corners that a piece may have
+  map: Bool,                     // let polygons and holes lie side by side
   svg: cli.File?,                // also save a drawing of the pieces
 }
 
@@ -38,15 +39,22 @@ fn refuse_clash(options: Options, svg: Path) {
 
 fn run(options: Options) {
   // The pieces that are printed and drawn are a cut of the polygons that were read, within the
-  // chosen limit.
-  claim before cutter.cut(polygons, limit) {
+  // chosen limit. They're treated as a map just when that was asked for.
+  claim before cutter.cut(polygons, limit, is_map) {
     limit == options.max_corners
+      and is_map == options.map
       and last document.read_polygons returned given
       and given == polygons
   }
 
-  claim before document.result_json(pieces) { last cutter.cut returned cut and cut == pieces }
-  claim before drawing.draw(pieces) { last cutter.cut returned cut and cut == pieces }
+  claim before document.result_json(pieces, is_map) {
+    is_map == options.map and last cutter.cut returned cut and cut == pieces
+  }
+
+  claim before drawing.draw(pieces, is_map) {
+    is_map == options.map and last cutter.cut returned cut and cut == pieces
+  }
+
   claim before io.write_stdout(bytes) {
     last document.result_json returned text and text.bytes == bytes
   }
@@ -54,12 +62,12 @@ fn run(options: Options) {
   if options.svg is some(svg) { refuse_clash(options, svg.path()) }
 
   source = io.reader_or_stdin(options.file?.path()).read_all()
-  pieces = cutter.cut(document.read_polygons(source), options.max_corners)
+  pieces = cutter.cut(document.read_polygons(source), options.max_corners, options.map)
   if options.svg is some(svg) {
-    io.save_or_print(svg.path(), add => add(drawing.draw(pieces)))
+    io.save_or_print(svg.path(), add => add(drawing.draw(pieces, options.map)))
   }
 
-  io.write_stdout(document.result_json(pieces))
+  io.write_stdout(document.result_json(pieces, options.map))
 }
 
 fn report(exit_code: u8, message: Str) -> u8 {

@@ -4,6 +4,7 @@ import server/scenarios { CommandResult, read_file, run_command }
 import ./geometry { Edge, Point }
 import ./model
 import ./pieces { Piece, SharedEdge }
+import ./polygons { Polygon }
 import ./shapes { point, shape }
 
 const arrow = `{"polygons": [{"outline": [[0,0], [3,1], [7,0], [3,4]]}]}`
@@ -27,6 +28,11 @@ fn with_tool(scene: fn()) {
 }
 
 fn with_outline(corners: Str) -> Text { "\{\"polygons\": [\{\"outline\": [{corners}]}]}" }
+
+fn as_input(polygons: [Polygon]) -> Text {
+  given = polygons.map(polygon => "\{\"outline\": {polygon.outline}, \"holes\": {polygon.holes}}")
+  "\{\"polygons\": [{given.join(", ")}]}"
+}
 
 fn refusal(exit_code: u8, message: Str) -> CommandResult {
   CommandResult { exit_code, stderr: "cutter: {message}\n" }
@@ -55,9 +61,8 @@ test "what's printed follows every rule when it's read back" with scenarios {
     )
   )
   limit = each(3, 5)
-  given = polygons.map(polygon => "\{\"outline\": {polygon.outline}, \"holes\": {polygon.holes}}")
   with_tool(() => {
-    output = run_command("-m {limit}", input: "\{\"polygons\": [{given.join(", ")}]}").stdout
+    output = run_command("-m {limit}", input: as_input(polygons)).stdout
     printed = json.decode_strict<Printed>(output)
     pieces = printed.pieces.map(piece => Piece {
       corners: piece.corners.map(point_at),
@@ -129,6 +134,19 @@ test "bad input is refused with a reason" with scenarios {
     ] {
       expect run_command("", input: input) == refusal(1, message)
     }
+  })
+}
+
+test "polygons may lie side by side only with --map, and may never overlap" with scenarios {
+  beside = as_input(shape("0,0 4,0 4,4 0,4; 4,0 8,0 8,4 4,4"))
+  twice = as_input(shape("0,0 4,0 4,4 0,4; 0,4 4,4 4,0 0,0"))
+  with_tool(() => {
+    expect run_command("", input: beside)
+      == refusal(1, "polygons[1].outline runs along polygons[0].outline from [4, 0]")
+    expect run_command("--map", input: beside).stdout
+      .contains(`{"pieces": [0, 1], "from": [4, 0], "to": [4, 4]}`)
+    expect run_command("--map", input: twice)
+      == refusal(1, "polygons[1] overlaps polygons[0] at [0, 0]")
   })
 }
 

@@ -24,6 +24,17 @@ fn all_segments(polygons: [Polygon]) -> List<Segment> {
   polygons.flat_map(polygon => all_rings(polygon)).flat_map(ring => segments(ring))
 }
 
+fn cross_over(one: Segment, other: Segment) -> Bool {
+  (a, b) = one
+  (c, d) = other
+  cross(a, b, c) * cross(a, b, d) < 0 and cross(c, d, a) * cross(c, d, b) < 0
+}
+
+fn lies_on(point: Point, segment: Segment) -> Bool {
+  (a, b) = segment
+  cross(a, b, point) == 0 and min(a, b) <= point <= max(a, b)
+}
+
 // True if the segments cross, or have more than a point in common.
 fn clash(one: Segment, other: Segment) -> Bool {
   (a, b) = one
@@ -32,7 +43,7 @@ fn clash(one: Segment, other: Segment) -> Bool {
     return max(min(a, b), min(c, d)) < min(max(a, b), max(c, d))
   }
 
-  cross(a, b, c) * cross(a, b, d) < 0 and cross(c, d, a) * cross(c, d, b) < 0
+  cross_over(one, other)
 }
 
 const zoom = 200_000
@@ -110,7 +121,22 @@ pub fn can_be_cut(polygons: [Polygon]) -> Bool {
     if not points.all(probe => winding(ring, probe) * direction is 0 | 1) { return false }
   }
 
-  points.all(probe => {
+  nest_rightly(polygons)
+}
+
+fn any_cross(edges: [Segment]) -> Bool {
+  edges.any(one => edges.any(other => cross_over(one, other)))
+}
+
+pub fn can_be_cut_as_map(polygons: [Polygon]) -> Bool {
+  polygons.all(polygon => can_be_cut([polygon]))
+    and not any_cross(all_segments(polygons))
+    and nest_rightly(polygons)
+}
+
+// True if no area is taken out that isn't there, and none is in two polygons.
+fn nest_rightly(polygons: [Polygon]) -> Bool {
+  probes(polygons).all(probe => {
     counts = polygons.map(polygon => layers(polygon, probe))
     counts.all(count => count >= 0) and counts.sum() <= 1
   })
@@ -139,6 +165,10 @@ pub fn expect_right_pieces(polygons: [Polygon], limit: Int, pieces: [Piece]) {
     expect Set.of(corners).size == corners.size and corners.size <= limit
     originals = polygons.flat_map(given => all_rings(given).flatten())
     expect corners.all(corner => originals.has(corner)) and 0 <= polygon < polygons.size
+    for corner in originals {
+      expect corners.has(corner) == segments(corners).any(edge => lies_on(corner, edge))
+    }
+
     for earlier in pieces[..at] {
       expect has_edge_facing(corners, earlier.corners) or has_edge_facing(earlier.corners, corners)
     }
@@ -156,7 +186,8 @@ pub fn expect_right_pieces(polygons: [Polygon], limit: Int, pieces: [Piece]) {
   }
 }
 
-// Every two pieces that meet along a line are listed, and couldn't have been merged.
+// Every two pieces that meet along a line are listed, and couldn't have been merged unless they're
+// from different polygons.
 pub fn expect_right_neighbors(pieces: [Piece], limit: Int, listed: [SharedEdge]) {
   var expected = List<(Int, Int, Segment)>()
   for left, one in pieces {
@@ -167,13 +198,13 @@ pub fn expect_right_neighbors(pieces: [Piece], limit: Int, listed: [SharedEdge])
         expect segments(other).has((b, a))
         expected.push((left, right, (a, b)))
         joined = path_from(one.corners, b) + path_from(other, a)
-        expect joined.size > limit or not is_convex(joined)
+        expect one.polygon != pieces[right].polygon or joined.size > limit or not is_convex(joined)
       }
     }
   }
 
   expect listed.map(shared => (shared.left, shared.right, (shared.edge.from, shared.edge.to)))
-    == expected
+    == expected.sorted()
 }
 
 fn ring_named(polygons: [Polygon], name: RingName) -> List<Point> {
@@ -243,5 +274,13 @@ pub fn has_flaw(polygons: [Polygon], flaw: Flaw) -> Bool {
     :polygons_overlap(one, other, at) => one != other
       and probes_around(polygons, at)
         .any(probe => layers(polygons[one], probe) > 0 and layers(polygons[other], probe) > 0)
+  }
+}
+
+// The same for a map, where different rings may run along each other.
+pub fn has_flaw_as_map(polygons: [Polygon], flaw: Flaw) -> Bool {
+  has_flaw(polygons, flaw) and match flaw {
+    :edges_overlap(one, other, _) => one.polygon == other.polygon
+    else => true
   }
 }

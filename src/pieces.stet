@@ -57,17 +57,18 @@ spec fn is_owned(shared: SharedEdge, owners: Map<Edge, Int>) -> Bool {
 }
 
 // Lists each edge once, in the direction that puts the earlier piece on its left.
-pub fn shared_edges(pieces: [Piece]) -> List<SharedEdge> {
+pub fn shared_edges(pieces: [Piece], is_map: Bool = false) -> List<SharedEdge> {
   // The list has each edge that two pieces have in common once, and has nothing else.
   claim every shared: SharedEdge {
     is_due = shared.left < shared.right and is_between(shared, pieces)
     result.count_of(shared) == if is_due { 1 } else { 0 }
   }
 
-  // No piece is its own neighbor, or that of a piece from another polygon.
+  // No piece is its own neighbor, or, unless it's in a map, that of another polygon's piece.
   claim every shared: SharedEdge {
     if is_between(shared, pieces) {
-      shared.left != shared.right and pieces[shared.left].polygon == pieces[shared.right].polygon
+      shared.left != shared.right
+        and (is_map or pieces[shared.left].polygon == pieces[shared.right].polygon)
     }
   }
 
@@ -82,17 +83,18 @@ pub fn shared_edges(pieces: [Piece]) -> List<SharedEdge> {
 
     invariant every shared: SharedEdge {
       if is_owned(shared, owners) and not _rest.has(shared.edge) {
-        shared.left != shared.right and pieces[shared.left].polygon == pieces[shared.right].polygon
+        shared.left != shared.right
+          and (is_map or pieces[shared.left].polygon == pieces[shared.right].polygon)
       }
     }
 
     right = owners.get(edge.reversed()) else continue
-    if left == right or pieces[left].polygon != pieces[right].polygon {
-      panic("an edge is shared only by two pieces of one polygon")
+    if left == right or (not is_map and pieces[left].polygon != pieces[right].polygon) {
+      panic("an edge is shared by two pieces, which are of one polygon unless they're in a map")
     }
 
     if left < right { found.push(SharedEdge { left, right, edge }) }
   }
 
-  found.sorted_by(shared => (shared.left, shared.right))
+  found.sorted_by(shared => (shared.left, shared.right, shared.edge.from))
 }

@@ -47,6 +47,11 @@ data Span {
 // Positive if the point is above the span's line, and negative if it's below.
 fn Span.side_of(self, point: Point) -> i128 { turn(@left, @right, point).sign() }
 
+// For two spans that have a point in common.
+fn Span.runs_along(self, other: Span) -> Bool {
+  @side_of(other.left) == 0 and @side_of(other.right) == 0
+}
+
 fn Span.segment(self) -> Edge { Edge { from: @left, to: @right } }
 
 fn Span.edge_until(self, point: Point) -> Edge {
@@ -78,7 +83,13 @@ fn spans_of(chains: [Chain]) -> List<Span> {
 // left.
 data Tip { chain: Int, bridge: Edge? }
 
+// Where edges may run along each other.
+type Contact =
+  | nowhere
+  | between_polygons  // each of which is known to have no flaw of its own
+
 type Sweep {
+  contact: Contact,
   chains: List<Chain>,
   parts: List<List<Edge>>,  // each chain's edges, split wherever a corner touches one
   outside: Outside = Outside {},
@@ -116,9 +127,12 @@ fn Sweep.refuse_crossing(self, lower: Span?, upper: Span?) {
 
 // Refuses what shows only where more than two spans meet. Both lists are from bottom to top.
 fn Sweep.refuse_tangle(self, arriving: [Span], leaving: [Span], point: Point) {
-  if arriving.filter(span => span.right != point) is [one, other, ..] {
-    fail @crossing(one, other, point)
+  passing = arriving.filter(span => span.right != point)
+  if passing.first_where(span => not span.runs_along(passing[0])) is some(other) {
+    fail @crossing(passing[0], other, point)
   }
+
+  if @contact != :nowhere { return }
 
   // Around the point, the passes of a ring that only touches itself nest as brackets do.
   around = arriving.reversed() + leaving
@@ -134,18 +148,41 @@ fn Sweep.refuse_tangle(self, arriving: [Span], leaving: [Span], point: Point) {
   }
 }
 
+// For spans that start at one point. At a border, one polygon ends before the next begins.
+fn Sweep.is_below(self, one: Span, other: Span) -> Bool {
+  side = one.side_of(other.right)
+  if side != 0 { return side > 0 }
+  match @contact {
+    :nowhere => false
+    :between_polygons => other.is_floor and not one.is_floor
+  }
+}
+
 // Returns the spans that go on from the point, from bottom to top.
-fn Sweep.leaving(self, arriving: [Span], starting: [Span], point: Point) -> List<Span> {
+fn Sweep.leaving(
+  self,
+  below: Span?,
+  arriving: [Span],
+  starting: [Span],
+  point: Point,
+) -> List<Span> {
   var leaving = copy starting
   for span in arriving {
     if span.right != point { leaving.push(Span { ..span, left: point, latest: point }) }
   }
 
-  leaving.sort_with((lower, upper) => lower.side_of(upper.right) > 0)
+  leaving.sort_with((lower, upper) => @is_below(lower, upper))
   for at in 1..leaving.size {
     (lower, upper) = (leaving[at - 1], leaving[at])
-    if lower.side_of(upper.right) == 0 {
+    if not lower.runs_along(upper) { continue }
+    if @contact == :nowhere {
       fail Flaw.edges_overlap(@ring_of(upper), @ring_of(lower), point)
+    }
+
+    // Two that face the same way are a flaw in the nesting. It can't wait, since every later corner
+    // would split the whole of such a pile.
+    if lower.is_floor == upper.is_floor {
+      fail @nesting_flaw else @find_nesting_flaw(below, leaving) else panic("a pile nests wrongly")
     }
   }
 
@@ -203,7 +240,7 @@ fn Sweep.visit(edit self, point: Point, starting: [Span]) {
   below: Span? = @active.before(low)
   above: Span? = @active.after(high)
   arriving = @active.between(low, high)
-  leaving = @leaving(arriving, starting, point)
+  leaving = @leaving(below, arriving, starting, point)
 
   @refuse_crossing(below, leaving.first() else above)
   @refuse_crossing(leaving.last(), above)
@@ -223,14 +260,15 @@ fn Sweep.visit(edit self, point: Point, starting: [Span]) {
   @active.replace_range(low, high, leaving)
 }
 
-// Fails if edges cross or run along each other, but only notes a flaw in how they nest.
-fn sweep_across(take chains: List<Chain>) -> Sweep {
+// Fails if edges cross, or run along each other where they mayn't. A flaw in how they nest may just
+// be noted.
+fn sweep_across(take chains: List<Chain>, contact: Contact) -> Sweep {
   spans = spans_of(chains)
   var corners = chains.flat_map(chain => chain.edges.map(edge => edge.from)).sorted()
   corners.dedup()
 
   parts = List.filled(chains.size, List<Edge>())
-  var sweep = Sweep { chains, parts }, next = 0
+  var sweep = Sweep { contact, chains, parts }, next = 0
   for corner in corners {
     first = next
     while next < spans.size and spans[next].left == corner { next += 1 }
@@ -265,5 +303,15 @@ fn Sweep.into_survey(take self, polygon_count: Size) -> Survey {
 
 // Fails with a Flaw if there is one. Rings may touch, but only at points.
 pub fn survey(polygons: [Polygon]) -> Survey {
-  sweep_across(chains_of(polygons)).into_survey(polygons.size)
+  sweep_across(chains_of(polygons), :nowhere).into_survey(polygons.size)
+}
+
+// The same for a map, whose polygons may also run along each other.
+pub fn survey_map(polygons: [Polygon]) -> Survey {
+  chains = chains_of(polygons)
+  for own in chains.chunks_by(chain => chain.name.polygon) {
+    if sweep_across(own, :nowhere).nesting_flaw is some(flaw) { fail flaw }
+  }
+
+  sweep_across(chains, :between_polygons).into_survey(polygons.size)
 }

@@ -82,3 +82,23 @@ test "each hole gets a bridge, unless it's linked by touching" {
   expect bridges_of("{square} / 1,1 2,1 1,2 / 2,1 6,5 5,6") == ["[1, 1] to [0, 9]"]
   expect bridges_of("{square} / 3,3 9,5 5,6") == []
 }
+
+fn map_verdict(text: Str) -> Text {
+  _ = survey_map(shape(text)) catch flaw { return flaw.message() }
+  "fine"
+}
+
+test "a map's polygons may run along each other, but not overlap" {
+  expect map_verdict("{square}; 9,0 12,0 9,9") == "fine"
+  expect map_verdict("{square}; {square}") == "polygons[1] overlaps polygons[0] at [0, 0]"
+  expect map_verdict("{square}; 2,9 4,9 3,8") == "polygons[1] overlaps polygons[0] at [2, 9]"
+  expect map_verdict("{square}; 9,0 12,0 12,5 7,5 9,2")
+    == "polygons[1].outline crosses polygons[0].outline near [9, 5]"
+}
+
+test "a map's ring may not run along itself or cross itself, even beside another" {
+  expect map_verdict("0,0 0,9 -4,0; 0,0 4,0 0,4 0,6")
+    == "polygons[1].outline runs along itself from [0, 4]"
+  expect map_verdict("0,0 0,9 -4,0; 0,0 2,2 5,5 5,0 2,2 0,4")
+    == "polygons[1].outline crosses itself near [2, 2]"
+}
