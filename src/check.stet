@@ -24,7 +24,7 @@ pub spec fn fit_together(pieces: [Piece], polygon: Polygon) -> Bool {
 }
 
 // True if the pieces' edges pair off in opposite directions, apart from just the polygon's own.
-fn fills(pieces: [Piece], polygon: Polygon, outside: Outside) -> Bool {
+fn fills(pieces: [Piece], polygon: Polygon, number: Int, outside: Outside) -> Bool {
   proved require every piece in pieces { ring_area(piece.corners) > 0 }
   claim if result { fit_together(pieces, polygon) }
   claim every spot: Spot {
@@ -33,7 +33,7 @@ fn fills(pieces: [Piece], polygon: Polygon, outside: Outside) -> Bool {
     }
   }
 
-  walls = walls_of(polygon, outside)
+  walls = walls_of(polygon, number, outside)
   edges = pieces.flat_map(piece => edges_of(piece.corners)) + walls.map(wall => wall.reversed())
   prove edges == coverage.all_edges(pieces) + coverage.all_reversed(walls)
   if not pair_off(edges) { return false }
@@ -86,9 +86,9 @@ fn make_up_each_polygon(pieces: [Piece], polygons: [Polygon], outside: Outside) 
 
   groups = pieces.group_by(piece => piece.polygon)
   for number, polygon in polygons {
-    own = groups.get(number) else return false
+    own = groups.get(number) else []  // A map's holes may leave nothing of a polygon.
     prove own == pieces_from(pieces, number)
-    if not has_given_area(own, polygon) or not fills(own, polygon, outside) { return false }
+    if not has_given_area(own, polygon) or not fills(own, polygon, number, outside) { return false }
   }
 
   true

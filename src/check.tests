@@ -60,7 +60,7 @@ test "an edge may be split only at a corner that's on it" {
 
   var misleading = Outside {}
   misleading.facing[edges_of(ring(square))[0]] = ring("1,-1")
-  expect not fills(numbered("0: 0,0 1,-1 2,0 2,2 0,2"), shape(square)[0], misleading)
+  expect not fills(numbered("0: 0,0 1,-1 2,0 2,2 0,2"), shape(square)[0], 0, misleading)
 }
 
 test "pieces that overlap don't pass, even if each is just what its polygon needs" {
@@ -75,4 +75,12 @@ test "a corner may not land in the middle of a neighbor's edge" {
   notched = "0,0 4,0 4,2 2,2 2,4 0,4"
   expect accepts(notched, "0,0 4,0 2,2 0,4; 0,4 2,2 2,4; 2,2 4,0 4,2")
   expect not accepts(notched, "0,0 4,0 0,4; 0,4 2,2 2,4; 2,2 4,0 4,2")
+}
+
+test "a polygon may have no pieces only if its holes leave nothing of it" {
+  emptied = shape("{square} / 0,0 2,0 2,2 / 0,0 2,2 0,2")
+  outside = sweep.survey_map(emptied).outside
+  expect is_right([], emptied, outside, 8)
+  expect not is_right([], shape("{square} / 0,0 2,0 2,2"), outside, 8)
+  expect not is_right(numbered("0: {square}"), emptied, outside, 8)
 }

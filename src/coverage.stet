@@ -65,6 +65,21 @@ proof fn points_on_an_edge_line_up(edge: Edge, p: Point, q: Point) {
     == exact_turn(a, b, q) * (p.x - a.x) - exact_turn(a, b, p) * (q.x - a.x)
 }
 
+pub proof fn on_part_is_on_whole(point: Point, part: Edge, whole: Edge) {
+  require is_on(point, part), is_on(part.from, whole), is_on(part.to, whole)
+  claim is_on(point, whole)
+
+  spec (a, b, p, q) = (whole.from, whole.to, part.from, part.to)
+  prove exact_turn(a, b, point) * (q.x - p.x)
+    == exact_turn(a, b, p) * (q.x - point.x)
+      + exact_turn(a, b, q) * (point.x - p.x)
+      + exact_turn(p, q, point) * (b.x - a.x)
+  prove exact_turn(a, b, point) * (q.y - p.y)
+    == exact_turn(a, b, p) * (q.y - point.y)
+      + exact_turn(a, b, q) * (point.y - p.y)
+      + exact_turn(p, q, point) * (b.y - a.y)
+}
+
 // A triangle that's flat never subtracts in either direction, so it's nothing.
 proof fn flat_triangle_is_empty(a: Point, b: Point, c: Point, spot: Spot) {
   require exact_turn(a, b, c) == 0

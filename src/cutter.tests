@@ -164,6 +164,12 @@ test "awkward maps follow every rule" {
     "0,0 12,0 12,12 0,12 / 2,2 9,2 9,9 2,9; 2,2 9,2 9,9 2,9 / 4,4 6,4 5,6; 4,4 6,4 5,5",
     "0,0 8,8 0,8; 2,2 12,2 12,12 / 9,4 10,4 10,6; 1,1 1,0 2,1 2,2",
     "0,0 9,0 9,9 6,9 6,3 3,3 3,9 0,9; 0,9 9,9 9,12 0,12; 4,4 5,4 4,5",
+    "0,0 9,0 9,2 0,2 / 3,0 5,0 5,1 3,1 / 3,1 5,1 5,2 3,2",
+    "0,1 6,1 6,5 0,5 / 2,1 4,1 4,5 2,5; 2,0 4,0 4,6 2,6",
+    "0,0 2,0 2,2 0,2 / 0,0 2,0 2,2 0,2; 1,0 4,0 4,3 1,3",
+    "0,0 4,0 4,4 0,4 / 0,0 4,0 0,4; 0,0 4,0 4,4 0,4 / 4,0 4,4 0,4",
+    "0,0 9,0 9,9 0,9 / 0,0 9,0 9,1 0,1 / 0,1 1,1 1,9 0,9 / 4,4 5,4 5,5 / 4,4 5,5 4,5",
+    "0,0 9,0 9,9 0,9 / 1,1 8,1 8,3 1,3 / 1,6 8,6 8,8 1,8 / 1,3 3,3 3,6 1,6 / 6,3 8,3 8,6 6,6",
   )
   expect compare_map_with_model(shape(awkward), each(3, 4, 5, 100)) is not none
 }
@@ -206,4 +212,31 @@ test "a growing map is cut or refused just as the model says" (
     for _ in 0..=rng.below(2) { grow_map(edit grown, edit rng, grid) }
     if compare_map_with_model(grown, limit) is not none { polygons = grown }
   }
+}
+
+// Gives each half of each cell to one of a few polygons, or to none. Every polygon's outline is the
+// whole board, and its holes are the halves that it didn't get.
+fn patchwork(seed: u64, side: Int) -> List<Polygon> {
+  var rng = random.new(seed)
+  board = Polygon { outline: ring("0,0 {side},0 {side},{side} 0,{side}") }
+  var polygons = List.filled(rng.between(1, 3), board), owner = 0
+  for x in 0..side {
+    for y in 0..side {
+      var cell = ring("{x},{y} {x + 1},{y} {x + 1},{y + 1} {x},{y + 1}")
+      cell.rotate_left(rng.below(2))
+      for half in [[cell[0], cell[1], cell[2]], [cell[2], cell[3], cell[0]]] {
+        if rng.chance(0.3) { owner = rng.between(0, polygons.size) }
+        for number, edit polygon in polygons {
+          if number != owner { polygon.holes.push(copy half[..]) }
+        }
+      }
+    }
+  }
+
+  polygons
+}
+
+test "holes may carve a board up among polygons" (seed: u64, limit: SmallLimit) {
+  set_time_limit(120s)
+  expect compare_map_with_model(patchwork(seed, 5), limit) is not none
 }

@@ -50,20 +50,24 @@ const zoom = 200_000
 
 fn zoomed(point: Point) -> Point { Point { x: point.x * zoom, y: point.y * zoom } }
 
-// Zoomed points just to each side of each stretch of each edge, so every enclosed area has one.
-fn probes(polygons: [Polygon]) -> List<Point> {
+// Zoomed points just to each side of each stretch of the edge.
+fn probes_beside(edge: Segment) -> List<Point> {
+  (a, b) = edge
+  steps = (b.x - a.x).gcd(b.y - a.y)
+  (dx, dy) = ((b.x - a.x) / steps, (b.y - a.y) / steps)
   var found = List<Point>()
-  for (a, b) in all_segments(polygons) {
-    steps = (b.x - a.x).gcd(b.y - a.y)
-    (dx, dy) = ((b.x - a.x) / steps, (b.y - a.y) / steps)
-    for step in 0..steps {
-      x = (a.x + step * dx) * zoom + dx * zoom / 2
-      y = (a.y + step * dy) * zoom + dy * zoom / 2
-      found.extend([Point { x: x - dy, y: y + dx }, Point { x: x + dy, y: y - dx }])
-    }
+  for step in 0..steps {
+    x = (a.x + step * dx) * zoom + dx * zoom / 2
+    y = (a.y + step * dy) * zoom + dy * zoom / 2
+    found.extend([Point { x: x - dy, y: y + dx }, Point { x: x + dy, y: y - dx }])
   }
 
   found
+}
+
+// Every enclosed area has one of these.
+fn probes(polygons: [Polygon]) -> List<Point> {
+  all_segments(polygons).flat_map(edge => probes_beside(edge))
 }
 
 // How many times the ring goes counterclockwise around the probe.
@@ -128,9 +132,36 @@ fn any_cross(edges: [Segment]) -> Bool {
   edges.any(one => edges.any(other => cross_over(one, other)))
 }
 
+// The stretches of a ring, from each of its polygon's corners to the next, that have some of that
+// polygon's area beside them.
+fn walls(polygon: Polygon, ring: [Point]) -> List<Segment> {
+  var found = List<Segment>()
+  for edge in segments(ring) {
+    var stops = all_rings(polygon).flatten().filter(corner => lies_on(corner, edge)).sorted()
+    stops.dedup()
+    for at in 1..stops.size {
+      stretch = (stops[at - 1], stops[at])
+      if probes_beside(stretch).any(probe => layers(polygon, probe) > 0) { found.push(stretch) }
+    }
+  }
+
+  found
+}
+
+fn all_walls(polygon: Polygon) -> List<Segment> {
+  all_rings(polygon).flat_map(ring => walls(polygon, ring))
+}
+
+// The corners that touch their own polygon's area.
+fn kept_corners(polygon: Polygon) -> List<Point> {
+  edges = all_walls(polygon)
+  all_rings(polygon).flatten().filter(corner => edges.any(edge => lies_on(corner, edge)))
+}
+
 pub fn can_be_cut_as_map(polygons: [Polygon]) -> Bool {
-  polygons.all(polygon => can_be_cut([polygon]))
-    and not any_cross(all_segments(polygons))
+  polygons.flat_map(polygon => all_rings(polygon)).all(outline => can_be_cut([Polygon { outline }]))
+    and not polygons.any(polygon => any_cross(all_segments([polygon])))
+    and not any_cross(polygons.flat_map(polygon => all_walls(polygon)))
     and nest_rightly(polygons)
 }
 
@@ -158,12 +189,12 @@ fn path_from(ring: [Point], first: Point) -> List<Point> {
 
 pub fn expect_right_pieces(polygons: [Polygon], limit: Int, pieces: [Piece]) {
   expect pieces.map(piece => (piece.polygon, piece.corners)).is_sorted()
+  originals = polygons.flat_map(polygon => kept_corners(polygon))
   for at, piece in pieces {
     Piece { corners, polygon } = piece
     expect corners.first() == corners.min()
     expect is_convex(corners) and twice_area(corners) > 0
     expect Set.of(corners).size == corners.size and corners.size <= limit
-    originals = polygons.flat_map(given => all_rings(given).flatten())
     expect corners.all(corner => originals.has(corner)) and 0 <= polygon < polygons.size
     for corner in originals {
       expect corners.has(corner) == segments(corners).any(edge => lies_on(corner, edge))
@@ -179,7 +210,7 @@ pub fn expect_right_pieces(polygons: [Polygon], limit: Int, pieces: [Piece]) {
     own = pieces.filter(piece => piece.polygon == at)
     expect own.sum(piece => twice_area(piece.corners))
       == twice_area(polygon.outline).abs() - polygon.holes.sum(hole => twice_area(hole).abs())
-    expect all_rings(polygon).flatten().all(corner => own.any(piece => piece.corners.has(corner)))
+    expect kept_corners(polygon).all(corner => own.any(piece => piece.corners.has(corner)))
     for probe in points {
       expect own.sum(piece => winding(piece.corners, probe)) == layers(polygon, probe)
     }
@@ -277,10 +308,17 @@ pub fn has_flaw(polygons: [Polygon], flaw: Flaw) -> Bool {
   }
 }
 
-// The same for a map, where different rings may run along each other.
+// The same for a map, where different rings may run along each other, and only the walls of two
+// polygons may not cross.
 pub fn has_flaw_as_map(polygons: [Polygon], flaw: Flaw) -> Bool {
   has_flaw(polygons, flaw) and match flaw {
-    :edges_overlap(one, other, _) => one.polygon == other.polygon
+    :edges_overlap(one, other, _) => one == other
+    :crossing(one, other, near) if one.polygon != other.polygon => {
+      [first, second] = [one, other].map(
+        name => walls(polygons[name.polygon], ring_named(polygons, name))
+      ) else panic("there are two")
+      first.any(wall => second.any(another => cross_near(wall, another, near)))
+    }
     else => true
   }
 }

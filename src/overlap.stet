@@ -11,7 +11,7 @@ import ./polygons { Polygon }
 import ./rules { depth }
 import ./spots { Spot, crossing, right_of, side, winding }
 import ./sweep { Outside }
-import ./walls { given_edges }
+import ./walls { trimmed_edges }
 
 // True if no step goes against the way, which is 1 for rightward, -1 for leftward or 0 for neither.
 spec fn is_one_way(path: [Point], way: Int) -> Bool {
@@ -47,14 +47,14 @@ fn detour(edge: Edge, corners: [Point]) -> List<Edge>? {
   steps_of(path)
 }
 
-fn add_detours(edit steps: List<Edge>, polygon: Polygon, outside: Outside) -> Bool {
+fn add_detours(edit steps: List<Edge>, polygon: Polygon, number: Int, outside: Outside) -> Bool {
   claim if result {
     every spot: Spot {
       winding(old steps, spot) + depth(polygon, spot) <= winding(steps, spot)
     }
   }
 
-  edges = given_edges(polygon)
+  edges = trimmed_edges(polygon, number, outside)
   for at, edge in edges {
     invariant every spot: Spot {
       winding(old steps, spot) + winding(edges[..at], spot) <= winding(steps, spot)
@@ -100,7 +100,7 @@ pub fn is_ruled_out(polygons: [Polygon], outside: Outside) -> Bool {
       polygons[..at].sum(done => depth(done, spot)) - 1 <= winding(steps, spot)
     }
 
-    if not add_detours(edit steps, polygon, outside) { return false }
+    if not add_detours(edit steps, polygon, at, outside) { return false }
   }
 
   pairing.pair_off(steps)

@@ -12,12 +12,18 @@ import ./polygons { Flaw, Polygon, RingName, rings_of }
 // outline, perhaps by way of other holes.
 pub data Region { edges: List<Edge> = [], bridges: List<Edge> = [] }
 
+// For an edge with the inside on its left, the corners that touch it, or that are straight above or
+// below it across empty space, in order along it.
+pub type Facing = Map<Edge, List<Point>>
+
 // What the final check needs to know about the space around the polygons. It's tested there, so a
 // mistake in it can't let a wrong cut through.
 pub data Outside {
-  // For a given edge with the inside on its left, the corners that touch it, or that are straight
-  // above or below it across empty space, in order along it.
-  facing: Map<Edge, List<Point>> = Map(),
+  facing: Facing = Map(),
+
+  // For each of a map's polygons that has holes, the same among just its own rings. Its edges are
+  // split at those corners and trimmed first, and `facing` is about the parts that are left.
+  trims: Map<Int, Facing> = Map(),
 
   lowest: List<Point> = [],   // the corners with nothing below them, from left to right
   highest: List<Point> = [],  // and those with nothing above them
@@ -86,6 +92,7 @@ data Tip { chain: Int, bridge: Edge? }
 // Where edges may run along each other.
 type Contact =
   | nowhere
+  | within_polygon    // whose rings are known not to cross or run along themselves
   | between_polygons  // each of which is known to have no flaw of its own
 
 type Sweep {
@@ -148,12 +155,14 @@ fn Sweep.refuse_tangle(self, arriving: [Span], leaving: [Span], point: Point) {
   }
 }
 
-// For spans that start at one point. At a border, one polygon ends before the next begins.
+// For spans that start at one point. Where two run along each other, the order keeps the count of
+// areas between them at 0 or 1: a polygon ends before the next begins, but begins before its hole.
 fn Sweep.is_below(self, one: Span, other: Span) -> Bool {
   side = one.side_of(other.right)
   if side != 0 { return side > 0 }
   match @contact {
     :nowhere => false
+    :within_polygon => one.is_floor and not other.is_floor
     :between_polygons => other.is_floor and not one.is_floor
   }
 }
@@ -306,12 +315,40 @@ pub fn survey(polygons: [Polygon]) -> Survey {
   sweep_across(chains_of(polygons), :nowhere).into_survey(polygons.size)
 }
 
-// The same for a map, whose polygons may also run along each other.
-pub fn survey_map(polygons: [Polygon]) -> Survey {
-  chains = chains_of(polygons)
-  for own in chains.chunks_by(chain => chain.name.polygon) {
-    if sweep_across(own, :nowhere).nesting_flaw is some(flaw) { fail flaw }
+// Where two rings of a polygon run along each other, it has no area on either side. Returns the
+// rest of its edges, which may no longer be joined, so each is a chain by itself.
+fn Sweep.trimmed_chains(self) -> List<Chain> {
+  edges = Set.of(@parts.flatten())
+  var trimmed = List<Chain>()
+  for at, chain in @chains {
+    for edge in @parts[at] {
+      if not edges.has(edge.reversed()) { trimmed.push(Chain { name: chain.name, edges: [edge] }) }
+    }
   }
 
-  sweep_across(chains, :between_polygons).into_survey(polygons.size)
+  trimmed
+}
+
+// The same for a map, where different rings may also run along each other. It sweeps each ring,
+// then each polygon, and then all that the holes have left. Each sweep relies on those before it.
+pub fn survey_map(polygons: [Polygon]) -> Survey {
+  given = chains_of(polygons)
+  for ring in given { _ = sweep_across([ring], :nowhere) }
+
+  var chains = List<Chain>(), trims = Map<Int, Facing>()
+  for rings in given.chunks_by(ring => ring.name.polygon) {
+    if rings is [outline] {
+      chains.push(outline)
+      continue
+    }
+
+    sweep = sweep_across(rings, :within_polygon)
+    if sweep.nesting_flaw is some(flaw) { fail flaw }
+    chains.append(sweep.trimmed_chains())
+    trims[rings[0].name.polygon] = sweep.outside.facing
+  }
+
+  var whole = sweep_across(chains, :between_polygons).into_survey(polygons.size)
+  whole.outside.trims = trims
+  whole
 }

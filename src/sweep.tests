@@ -102,3 +102,25 @@ test "a map's ring may not run along itself or cross itself, even beside another
   expect map_verdict("0,0 0,9 -4,0; 0,0 2,2 5,5 5,0 2,2 0,4")
     == "polygons[1].outline crosses itself near [2, 2]"
 }
+
+test "a map's hole may run along its outline or another hole, but only from the right side" {
+  stray = "a hole of polygons[0] is outside its outline or inside another hole, at"
+  expect map_verdict("{square} / 2,0 4,0 3,1 / 4,0 3,1 5,2") == "fine"
+  expect map_verdict("{square} / {square}") == "fine"
+  expect map_verdict("{square} / 9,1 11,1 11,3 9,3") == "{stray} [9, 1]"
+  expect map_verdict("{square} / 1,1 2,1 1,2 / 1,1 2,1 1,2") == "{stray} [1, 1]"
+  expect map_verdict("{square} / {square} / {square}") == "{stray} [0, 0]"
+}
+
+test "a map's ring is refused for its own flaw, even where nothing is left of its polygon" {
+  bow_tie = "0,0 4,4 4,0 0,4"
+  expect map_verdict("{bow_tie} / {bow_tie}") == "polygons[0].outline crosses itself near [2, 2]"
+  expect map_verdict("{square} / 2,0 4,0 6,0")
+    == "polygons[0].holes[0] runs along itself from [2, 0]"
+}
+
+test "a corner that a map's hole leaves behind splits nothing" {
+  [_, beside] = survey_map(shape("0,0 4,0 4,4 0,4 / 4,2 4,4 2,4; 4,0 6,0 4,6")).regions
+    else panic("there are two polygons")
+  expect beside.edges.sorted() == edges_of(ring("4,0 6,0 4,6 4,2")).sorted()
+}

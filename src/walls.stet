@@ -2,10 +2,11 @@
 // but what's claimed here is true whatever those say.
 import ./coverage
 import ./geometry { Edge, Point, double_area, edges_of, path_edges, ring_edges, steps_of, turn }
+import ./pairing { pair_off }
 import ./polygons { Polygon }
 import ./rules { depth, is_on, is_wall, laps, polygon_edges, ring_area }
 import ./spots { Spot, crossing, winding }
-import ./sweep { Outside }
+import ./sweep { Facing, Outside }
 
 pub fn area_of(ring: [Point]) -> i128 {
   claim result == ring_area(ring)
@@ -30,7 +31,7 @@ fn turned(ring: [Point], counterclockwise: Bool) -> List<Edge> {
 }
 
 // Returns the edges of the outline and the holes, with the polygon's inside on their left.
-pub fn given_edges(polygon: Polygon) -> List<Edge> {
+fn given_edges(polygon: Polygon) -> List<Edge> {
   claim every edge in result { has_either_way(polygon_edges(polygon), edge) }
   claim every spot: Spot { winding(result, spot) == depth(polygon, spot) }
 
@@ -68,35 +69,84 @@ fn split(edge: Edge, corners: [Point]) -> List<Edge> {
   steps_of(path)
 }
 
-proof fn parts_are_walls(part: Edge, edge: Edge, polygon: Polygon) {
-  require has_either_way(polygon_edges(polygon), edge)
-  require is_on(part.from, edge), is_on(part.to, edge)
-  claim is_wall(part, polygon)
+spec fn is_part(part: Edge, edge: Edge) -> Bool { is_on(part.from, edge) and is_on(part.to, edge) }
+
+spec fn is_part_of_any(part: Edge, edges: [Edge]) -> Bool {
+  any edge in edges { is_part(part, edge) }
 }
 
-// Returns the given edges, split wherever a corner touches one.
-pub fn walls_of(polygon: Polygon, outside: Outside) -> List<Edge> {
-  claim every wall in result { is_wall(wall, polygon) }
-  claim every spot: Spot { winding(result, spot) == depth(polygon, spot) }
+proof fn parts_are_walls(part: Edge, walls: [Edge], polygon: Polygon) {
+  require is_part_of_any(part, walls), every wall in walls { is_wall(wall, polygon) }
+  claim is_wall(part, polygon)
 
-  edges = given_edges(polygon)
-  var walls = List<Edge>()
-  for at, edge in edges {
-    invariant every wall in walls { is_wall(wall, polygon) }
-    invariant every spot: Spot { winding(walls, spot) == winding(edges[..at], spot) }
-
-    prove every part: Edge {
-      if is_on(part.from, edge) and is_on(part.to, edge) { is_wall(part, polygon) }
-    } by {
-      parts_are_walls(part, edge, polygon)
+  prove every wall in walls {
+    every given in polygon_edges(polygon) {
+      if is_part(part, wall) and is_part(wall, given) { is_part(part, given) }
     }
+  } by {
+    coverage.on_part_is_on_whole(part.from, wall, given)
+    coverage.on_part_is_on_whole(part.to, wall, given)
+  }
+}
 
-    prove is_wall(edge, polygon) by { parts_are_walls(edge, edge, polygon) }
-    match outside.facing.get(edge) {
-      some(corners) => walls.extend(split(edge, corners))
-      none => walls.push(edge)
+// Splits the edges wherever a corner touches one.
+fn split_all(edges: [Edge], facing: Facing) -> List<Edge> {
+  claim every part in result { is_part_of_any(part, edges) }
+  claim every spot: Spot { winding(result, spot) == winding(edges, spot) }
+
+  var parts = List<Edge>()
+  for at, edge in edges {
+    invariant every part in parts { is_part_of_any(part, edges) }
+    invariant every spot: Spot { winding(parts, spot) == winding(edges[..at], spot) }
+
+    match facing.get(edge) {
+      some(corners) => parts.extend(split(edge, corners))
+      none => parts.push(edge)
     }
   }
 
+  parts
+}
+
+// Leaves out the edges that cancel each other, or else none, if one is there twice.
+fn without_pairs(edges: [Edge]) -> List<Edge> {
+  claim every edge in result { edges.has(edge) }
+  claim every spot: Spot { winding(result, spot) == winding(edges, spot) }
+
+  all = Set.of(edges)
+  var paired = List<Edge>(), single = List<Edge>()
+  for at, edge in edges {
+    invariant every spot: Spot {
+      winding(paired, spot) + winding(single, spot) == winding(edges[..at], spot)
+    }
+
+    if all.has(edge.reversed()) { paired.push(edge) } else { single.push(edge) }
+  }
+
+  if pair_off(paired) { single } else { copy edges }
+}
+
+// Returns the given edges, less any stretch of a map where the polygon's rings run along each
+// other.
+pub fn trimmed_edges(polygon: Polygon, number: Int, outside: Outside) -> List<Edge> {
+  claim every edge in result { is_wall(edge, polygon) }
+  claim every spot: Spot { winding(result, spot) == depth(polygon, spot) }
+
+  edges = given_edges(polygon)
+  prove every edge in edges { is_wall(edge, polygon) }
+  facing = outside.trims.get(number) else return edges
+  parts = split_all(edges, facing)
+  prove every part in parts { is_wall(part, polygon) } by { parts_are_walls(part, edges, polygon) }
+  without_pairs(parts)
+}
+
+// Returns the same, split wherever a corner touches one.
+pub fn walls_of(polygon: Polygon, number: Int, outside: Outside) -> List<Edge> {
+  claim every wall in result { is_wall(wall, polygon) }
+  claim every spot: Spot { winding(result, spot) == depth(polygon, spot) }
+
+  edges = trimmed_edges(polygon, number, outside)
+  walls = split_all(edges, outside.facing)
+  prove every wall in walls { is_wall(wall, polygon) } by { parts_are_walls(wall, edges, polygon) }
   walls
 }
