@@ -3,6 +3,7 @@ import json { Json }
 import ./geometry { Coordinate, Point }
 import ./pieces { Piece, SharedEdge, shared_edges }
 import ./polygons { Polygon }
+import ./zones { zones_of }
 
 type GivenRing = List<(Coordinate, Coordinate)>
 
@@ -26,9 +27,10 @@ pub fn area_text(double_area: i128) -> Text {
   if double_area % 2 == 0 { "{double_area / 2}" } else { "{double_area / 2}.5" }
 }
 
-fn piece_json(piece: Piece) -> Text {
+fn piece_json(piece: Piece, zone: Int?) -> Text {
+  zone_field = if zone is some(number) { " \"zone\": {number}," } else { "" }
   area = area_text(piece.double_area())
-  "\{\"polygon\": {piece.polygon}, \"area\": {area}, \"corners\": {piece.corners}}"
+  "\{\"polygon\": {piece.polygon},{zone_field} \"area\": {area}, \"corners\": {piece.corners}}"
 }
 
 fn shared_edge_json(shared: SharedEdge) -> Text {
@@ -42,11 +44,20 @@ fn list_json(items: [Text]) -> Text {
 
 // Each piece and each shared edge gets one line, so that the result is easy to read and to compare.
 pub fn result_json(pieces: [Piece], is_map: Bool) -> Text {
+  // The zones come from all of these pieces, and all of the edges that they share.
+  claim before shared_edges(sharing, _) { sharing == pieces }
+  claim before zones_of(piece_count, edges) {
+    piece_count == pieces.size and last shared_edges returned found and found == edges
+  }
+
+  shared = shared_edges(pieces, is_map)
+  zones: List<Int>? = if is_map { zones_of(pieces.size, shared) } else { none }
+  piece_lines = List.filled_by(pieces.size, at => piece_json(pieces[at], zones.map(all => all[at])))
   """
     \{
       "area": {area_text(pieces.sum(piece => piece.double_area()))},
-      "pieces": {list_json(pieces.map(piece_json))},
-      "shared_edges": {list_json(shared_edges(pieces, is_map).map(shared_edge_json))}
+      "pieces": {list_json(piece_lines)},
+      "shared_edges": {list_json(shared.map(shared_edge_json))}
     }
 
     """

@@ -173,3 +173,104 @@ test "a drawing never replaces the input, and isn't made for bad input" with sce
     expect read_file("out.svg") is none
   })
 }
+
+// Takes the lines of the pieces and of the shared edges.
+fn printed(area: Int, pieces: [Str], shared: [Str]) -> CommandResult {
+  lists = [pieces, shared].map(lines => if lines.is_empty() {
+    "[]"
+  } else {
+    "[\n    {lines.join(",\n    ")}\n  ]"
+  })
+
+  CommandResult {
+    stdout: "\{\n  \"area\": {area},\n  \"pieces\": {lists[0]},\n  \"shared_edges\": {lists[1]}\n}\n",
+  }
+}
+
+fn cut_map(text: Str, options: Str = "") -> CommandResult {
+  run_command("--map {options}", input: as_input(shape(text)))
+}
+
+test "a border is split at both sides' corners, and touching at a point joins no zones"
+    with scenarios {
+  with_tool(() => {
+    expect cut_map("4,1 6,1 6,3 4,3 4,2; 6,3 7,3 7,4 6,4; 0,0 4,0 4,4 0,4") == printed(
+      21,
+      [
+        `{"polygon": 0, "zone": 0, "area": 4, "corners": [[4, 1], [6, 1], [6, 3], [4, 3], [4, 2]]}`,
+        `{"polygon": 1, "zone": 1, "area": 1, "corners": [[6, 3], [7, 3], [7, 4], [6, 4]]}`,
+        `{"polygon": 2, "zone": 0, "area": 16, "corners": [[0, 0], [4, 0], [4, 1], [4, 2], [4, 3], [4, 4], [0, 4]]}`,
+      ],
+      [
+        `{"pieces": [0, 2], "from": [4, 2], "to": [4, 1]}`,
+        `{"pieces": [0, 2], "from": [4, 3], "to": [4, 2]}`,
+      ],
+    )
+  })
+}
+
+test "holes may split a polygon into zones" with scenarios {
+  with_tool(() => {
+    expect cut_map("0,0 9,0 9,2 0,2 / 3,0 5,0 5,1 3,1 / 3,1 5,1 5,2 3,2") == printed(
+      14,
+      [
+        `{"polygon": 0, "zone": 0, "area": 6, "corners": [[0, 0], [3, 0], [3, 1], [3, 2], [0, 2]]}`,
+        `{"polygon": 0, "zone": 1, "area": 8, "corners": [[5, 0], [9, 0], [9, 2], [5, 2], [5, 1]]}`,
+      ],
+      [],
+    )
+  })
+}
+
+test "a road may cross where a hole runs along its outline" with scenarios {
+  with_tool(() => {
+    expect cut_map("0,0 6,0 6,4 0,4 / 2,0 4,0 4,4 2,4; 2,-1 4,-1 4,5 2,5") == printed(
+      28,
+      [
+        `{"polygon": 0, "zone": 0, "area": 8, "corners": [[0, 0], [2, 0], [2, 4], [0, 4]]}`,
+        `{"polygon": 0, "zone": 0, "area": 8, "corners": [[4, 0], [6, 0], [6, 4], [4, 4]]}`,
+        `{"polygon": 1, "zone": 0, "area": 12, "corners": [[2, -1], [4, -1], [4, 0], [4, 4], [4, 5], [2, 5], [2, 4], [2, 0]]}`,
+      ],
+      [
+        `{"pieces": [0, 2], "from": [2, 0], "to": [2, 4]}`,
+        `{"pieces": [1, 2], "from": [4, 4], "to": [4, 0]}`,
+      ],
+    )
+  })
+}
+
+test "a polygon with nothing left has no pieces, and the next keeps its number" with scenarios {
+  with_tool(() => {
+    expect cut_map("0,0 2,0 2,2 0,2 / 0,0 2,0 2,2 0,2; 1,0 4,0 4,3 1,3") == printed(
+      9,
+      [`{"polygon": 1, "zone": 0, "area": 9, "corners": [[1, 0], [4, 0], [4, 3], [1, 3]]}`],
+      [],
+    )
+  })
+}
+
+test "a neighbor's corner counts toward the limit" with scenarios {
+  with_tool(() => {
+    expect cut_map("0,0 4,2 1,4; 0,0 2,-1 2,1", "-m 3") == printed(
+      9,
+      [
+        `{"polygon": 0, "zone": 0, "area": 3.5, "corners": [[0, 0], [2, 1], [1, 4]]}`,
+        `{"polygon": 0, "zone": 0, "area": 3.5, "corners": [[1, 4], [2, 1], [4, 2]]}`,
+        `{"polygon": 1, "zone": 0, "area": 2, "corners": [[0, 0], [2, -1], [2, 1]]}`,
+      ],
+      [
+        `{"pieces": [0, 1], "from": [2, 1], "to": [1, 4]}`,
+        `{"pieces": [0, 2], "from": [0, 0], "to": [2, 1]}`,
+      ],
+    )
+  })
+}
+
+test "a map's hole may not lie against the outside of its outline" with scenarios {
+  with_tool(() => {
+    expect cut_map("0,0 4,0 4,4 0,4 / 4,1 6,1 6,3 4,3") == refusal(
+      1,
+      "a hole of polygons[0] is outside its outline or inside another hole, at [4, 1]",
+    )
+  })
+}

@@ -238,6 +238,22 @@ pub fn expect_right_neighbors(pieces: [Piece], limit: Int, listed: [SharedEdge])
     == expected.sorted()
 }
 
+// Floods each zone in turn, from the first piece that has none yet.
+pub fn zones(piece_count: Int, shared: [SharedEdge]) -> List<Int> {
+  var found = List.filled(piece_count, -1), zone = 0
+  while found.find(-1) is some(first) {
+    found[first] = zone
+    while shared.first_where(edge => found[edge.left] != found[edge.right]) is some(edge) {
+      found[edge.left] = zone
+      found[edge.right] = zone
+    }
+
+    zone += 1
+  }
+
+  found
+}
+
 fn ring_named(polygons: [Polygon], name: RingName) -> List<Point> {
   match name.hole {
     some(hole) => polygons[name.polygon].holes[hole]
