@@ -44,14 +44,28 @@ fn choose_colors(piece_count: Size, shared: [SharedEdge]) -> List<Int> {
   chosen
 }
 
-// Shared edges are thin and the original edges are thick. Pointing at a piece shows its number.
+// The dashes have a color of their own too, since a short border may have room for only one.
+fn View.dashed(self, borders: [Edge], line: F64) -> List<Html> {
+  if borders.is_empty() { return [] }
+  dashes = "{(7.0 * line).to_fixed(3)} {(5.0 * line).to_fixed(3)}"
+  path: Html = "<path d='{@path(borders)}' stroke='#a3122a' stroke-width='{(2.0 * line).to_fixed(3)}' stroke-dasharray='{dashes}' stroke-linecap='butt'/>\n"
+  [path]
+}
+
+// An edge with a piece on one side only is thick, a border between two polygons is dashed, and an
+// edge inside a polygon is thin. Pointing at a piece shows its number.
 pub fn draw(pieces: [Piece], is_map: Bool = false) -> Text {
   bounds = Bounds.around(pieces.flat_map(piece => piece.corners))
     else Bounds { low: origin, high: origin }
   view = View { bounds }
   shared = shared_edges(pieces, is_map)
-  cuts = shared.map(found => found.edge)
-  inner = Set.of(cuts + cuts.map(edge => edge.reversed()))
+  var cuts = List<Edge>(), borders = List<Edge>(), inner = Set<Edge>()
+  for found in shared {
+    SharedEdge { left, right, edge } = found
+    if pieces[left].polygon == pieces[right].polygon { cuts.push(edge) } else { borders.push(edge) }
+    inner.extend([edge, edge.reversed()])
+  }
+
   boundary = pieces.flat_map(piece => edges_of(piece.corners)).filter(edge => not inner.has(edge))
 
   var shapes = List<Html>()
@@ -72,7 +86,7 @@ pub fn draw(pieces: [Piece], is_map: Bool = false) -> Text {
     <rect width='{width}' height='{height}' fill='#ffffff'/>
     {shapes}<g fill='none' stroke-linecap='round'>
     <path d='{view.path(cuts)}' stroke='#5c6470' stroke-width='{line.to_fixed(3)}'/>
-    <path d='{view.path(boundary)}' stroke='#1d232b' stroke-width='{(2.5 * line).to_fixed(3)}'/>
+    {view.dashed(borders, line)}<path d='{view.path(boundary)}' stroke='#1d232b' stroke-width='{(2.5 * line).to_fixed(3)}'/>
     </g>
     </svg>
 

@@ -24,3 +24,19 @@ test "a piece passes over its neighbor's color" {
 }
 
 test "no pieces make a blank picture" { expect draw([]).contains("viewBox='0 0 40 40'") }
+
+fn map_paths(text: Str) -> List<Text> {
+  picture = draw(cutter.cut(shape(text), 8, is_map: true), is_map: true)
+  picture.lines().filter(line => line.starts_with("<path")).map(line => "{line}")
+}
+
+test "a border is drawn once, and nothing else is dashed" {
+  paths = map_paths("0,0 4,1 8,0 4,8; 8,0 8,8 4,8")
+  expect paths.map(path => path.count("M")) == [1, 1, 5]
+  expect paths.map(path => path.contains("stroke-dasharray")) == [false, true, false]
+  expect paths[1].contains("'M820.00,820.00L420.00,20.00'")
+}
+
+test "nothing is drawn where a hole runs along its outline" {
+  expect map_paths("0,0 4,0 4,4 0,4 / 0,0 4,0 0,4") == map_paths("4,0 4,4 0,4")
+}
