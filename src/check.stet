@@ -7,7 +7,8 @@ import ./overlap
 import ./pairing { pair_off }
 import ./pieces { Piece, has_edge, pieces_from }
 import ./polygons { Polygon }
-import ./rules { depth, is_original, is_wall, laps, polygon_area, ring_area }
+import ./rules { depth, is_original, is_wall, laps, match_if_they_touch, polygon_area, ring_area }
+import ./seams
 import ./spots { Spot, winding }
 import ./sweep { Outside }
 import ./walls { area_of, walls_of }
@@ -112,6 +113,19 @@ pub fn is_right(pieces: [Piece], polygons: [Polygon], outside: Outside, limit: I
     and uses_only_given_corners(pieces, polygons)
     and make_up_each_polygon(pieces, polygons, outside)
     and overlap.is_ruled_out(polygons, outside)
+}
+
+// A map needs this too, since each polygon's pieces might split a border in their own way.
+pub fn has_whole_borders(pieces: [Piece]) -> Bool {
+  claim if result {
+    every one in coverage.all_edges(pieces) {
+      every other in coverage.all_edges(pieces) { match_if_they_touch(one, other) }
+    }
+  }
+
+  edges = pieces.flat_map(piece => edges_of(piece.corners))
+  prove edges == coverage.all_edges(pieces)
+  seams.are_whole(edges)
 }
 
 pub proof fn wall_or_neighbor(pieces: [Piece], polygon: Polygon, piece: Piece, edge: Edge) {

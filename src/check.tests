@@ -84,3 +84,8 @@ test "a polygon may have no pieces only if its holes leave nothing of it" {
   expect not is_right([], shape("{square} / 0,0 2,0 2,2"), outside, 8)
   expect not is_right(numbered("0: {square}"), emptied, outside, 8)
 }
+
+test "a border has to be split alike on both sides" {
+  expect has_whole_borders(numbered("0: 0,0 2,0 2,1 2,2; 1: 2,0 3,0 2,1"))
+  expect not has_whole_borders(numbered("0: 0,0 2,0 2,2; 1: 2,0 3,0 2,1"))
+}

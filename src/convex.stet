@@ -37,7 +37,7 @@ pub fn is_convex(ring: [Point]) -> Bool {
 }
 
 // Positive if the direction from c to d points to the left of that from a to b.
-spec fn bend(a: Point, b: Point, c: Point, d: Point) -> Int {
+pub spec fn bend(a: Point, b: Point, c: Point, d: Point) -> Int {
   exact_turn(a, b, d) - exact_turn(a, b, c)
 }
 

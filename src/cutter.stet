@@ -8,7 +8,9 @@ import ./merge { CornerLimit }
 import ./mesh { Mesh }
 import ./pieces { Piece, has_edge, pieces_from }
 import ./polygons { Polygon }
-import ./rules { covers, depth, has_no_dent, is_original, is_wall, polygon_area, ring_area }
+import ./rules {
+  covers, depth, has_no_dent, is_original, is_wall, match_if_they_touch, polygon_area, ring_area,
+}
 import ./spots { Spot }
 import ./sweep { Region, Survey }
 
@@ -65,6 +67,14 @@ pub fn cut(polygons: [Polygon], limit: CornerLimit, is_map: Bool = false) -> Lis
     }
   }
 
+  // Wherever two of a map's pieces touch along a line, that's a whole edge of both, so
+  // `shared_edges` lists it.
+  claim if succeeds and is_map {
+    every one in coverage.all_edges(result) {
+      every other in coverage.all_edges(result) { match_if_they_touch(one, other) }
+    }
+  }
+
   // No piece has a dent.
   claim if succeeds {
     every piece in result { has_no_dent(piece.corners) }
@@ -102,7 +112,8 @@ pub fn cut(polygons: [Polygon], limit: CornerLimit, is_map: Bool = false) -> Lis
   }
 
   pieces = pieces_of(regions, limit)
-  if not check.is_right(pieces, polygons, outside, limit) {
+  if not check.is_right(pieces, polygons, outside, limit)
+      or (is_map and not check.has_whole_borders(pieces)) {
     panic("the pieces failed their final check, which is a bug in this program")
   }
 

@@ -46,6 +46,18 @@ pub spec fn is_on(point: Point, edge: Edge) -> Bool {
     and (edge.from <= point <= edge.to or edge.to <= point <= edge.from)
 }
 
+// True if the edges are on one line, and have more than a point in common.
+spec fn touch_along_a_line(one: Edge, other: Edge) -> Bool {
+  exact_turn(one.from, one.to, other.from) == 0
+    and exact_turn(one.from, one.to, other.to) == 0
+    and max(min(one.from, one.to), min(other.from, other.to))
+      < min(max(one.from, one.to), max(other.from, other.to))
+}
+
+pub spec fn match_if_they_touch(one: Edge, other: Edge) -> Bool {
+  not touch_along_a_line(one, other) or one == other or one == other.reversed()
+}
+
 pub spec fn polygon_edges(polygon: Polygon) -> [Edge] {
   ring_edges(polygon.outline) + polygon.holes.flat_map(hole => ring_edges(hole))
 }
