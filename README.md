@@ -3,7 +3,7 @@
 Cuts polygons with holes into a short list of convex pieces, using only the original corners, for
 physics and navigation code. It bridges each hole to the outside, clips off triangles, flips long
 diagonals to short ones, and then removes diagonals wherever the joined piece stays convex and within
-a corner limit. No two of the pieces could be merged further, but a shorter list may exist.
+a corner limit. No two pieces of one polygon could be merged further, but a shorter list may exist.
 
 ## Running it
 
@@ -29,7 +29,8 @@ The corner limit is 8 unless you choose another, from 3 up.
 
 **Input.** Each polygon has an `outline`, and may have `holes`. Coordinates are whole numbers of up
 to 15 digits, with y pointing up. Outlines and holes may run in either direction and may touch at
-points, but they may not cross or run along each other, and polygons may not overlap.
+points, but they may not cross, and polygons may not overlap. Edges may run along each other only
+with `--map`.
 
 **Output.** A piece's corners run counterclockwise, and `polygon` says which polygon it came from.
 Going along a shared edge from `from` to `to`, the first of its `pieces` is on the left. Both are
@@ -41,7 +42,42 @@ be read or written.
 
 **Speed.** 100,000 corners take a second or two, however the shape is turned. A million take about
 600 MB, and usually 10 to 20 s. The slowest that were tried, a starburst and a square grid of holes,
-took 40 s and 70 s for a million.
+took 40 s and 70 s for a million. A map is about as fast: 25,000 square tiles take under a second.
+
+## Maps
+
+With `--map`, the parts of a level may lie side by side. Here a hole cuts a lawn in two, and a road
+runs through the gap, beside the left half:
+
+    $ echo '{"polygons": [
+        {"outline": [[0,0], [9,0], [9,4], [0,4]], "holes": [[[3,0], [6,0], [6,4], [3,4]]]},
+        {"outline": [[3,-1], [5,-1], [5,5], [3,5]]}]}' | out/cutter --map
+    {
+      "area": 36,
+      "pieces": [
+        {"polygon": 0, "zone": 0, "area": 12, "corners": [[0, 0], [3, 0], [3, 4], [0, 4]]},
+        {"polygon": 0, "zone": 1, "area": 12, "corners": [[6, 0], [9, 0], [9, 4], [6, 4]]},
+        {"polygon": 1, "zone": 0, "area": 12, "corners": [[3, -1], [5, -1], [5, 5], [3, 5], [3, 4], [3, 0]]}
+      ],
+      "shared_edges": [
+        {"pieces": [0, 2], "from": [3, 0], "to": [3, 4]}
+      ]
+    }
+
+This larger one has crates against a wall and an island in a pond:
+
+    $ out/cutter examples/level.json --map --svg level.svg
+
+- **Holes** may run along their outline or each other. Such a stretch is no edge of the polygon, so
+  it isn't drawn, and other polygons may cross it. Holes may split a polygon, or leave nothing of it.
+- **Polygons** may run along each other, as long as their areas don't overlap. Their pieces share
+  edges, perhaps several in a line, but are never merged.
+- **A corner** that no longer touches its own polygon's area is dropped. Every other is a corner of
+  each piece that it touches, on both sides of a border, and counts toward the limit.
+- **Zones** say which pieces can be reached from which, across shared edges. Touching at a point
+  joins nothing. They're numbered from 0, in the order of their first pieces.
+- **In the drawing,** a border between polygons is dashed and red. An edge with a piece on one side
+  only is thick, and an edge inside a polygon is thin.
 
 ## How sure it is
 
@@ -57,9 +93,11 @@ src/cutter.stet, in terms that src/rules.stet defines).
 - A point that's inside a polygon's outline and outside its holes is in a piece with that polygon's
   number, and no other point is. That's about the rings that you gave.
 - Each edge of a piece lies along its polygon's outline or a hole, or is a whole edge of a neighbor.
+- With `--map`, two edges of pieces that touch along a line have the same two ends, whatever their
+  polygons. The rules above hold with `--map` too.
 
 Listing the shared edges also checks that no two pieces have the same edge the same way around, and
-that neighbors are two different pieces of one polygon.
+that neighbors are two different pieces. Without `--map`, it checks that they're of one polygon.
 
 In these rules, "inside" is counted by how often a ring goes around the point, for points with any
 fractions as coordinates. That's the usual meaning unless a ring crosses itself, and refusing such a
@@ -69,18 +107,23 @@ ring is only tested. A point that's right on an edge counts for just one side of
 - The shared edges are exactly those that two pieces have in common, each listed once, with the
   earlier piece on its left.
 - The pieces that go into the JSON and the drawing are the cut of the polygons that were read, with
-  the limit that you chose.
+  the limit that you chose, and as a map just when you asked for one.
+- Two pieces have the same zone exactly when a chain of shared edges joins them. Zones are numbered
+  from 0, in the order of their first pieces.
 - Given two edges, the test of whether they cross is exact, and the place that it gives is the whole
   point nearest to where they do. Picking the two edges is only tested.
 - The test of whether three corners turn left, turn right or lie in a line is exact, and can't
   overflow.
 
 **Only tested,** mostly against a slow model on crowded little grids, and on shapes of 100,000 corners.
-- Every valid shape gets cut, and so passes the final check. Every other is refused.
+- Every valid shape or map gets cut, and so passes the final check. Every other is refused.
 - The rings that a refusal names really have that flaw, at the place that it gives.
-- No two pieces are left that could be merged.
+- No two pieces of one polygon are left that could be merged.
+- A map's pieces have just the corners that touch their own polygon's area, and have each of those
+  that they touch.
+- A shape that's cut without `--map` gets the same pieces with it.
 - The pieces and the shared edges are listed in order.
-- The JSON is read rightly, and the printed JSON and the drawing show the pieces and shared edges
-  that were found. The rules above stop short of that text.
+- The JSON is read rightly, and the printed JSON and the drawing show the pieces, shared edges and
+  zones that were found, with each edge in its right style. The rules above stop short of that text.
 - Saving the drawing never replaces the file that's being read or printed to.
 - For long saws, fences and spirals, the time grows about as the corners do.
