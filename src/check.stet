@@ -50,7 +50,6 @@ fn fills(pieces: [Piece], polygon: Polygon, number: Int, outside: Outside) -> Bo
     walls.has(edge) or coverage.all_edges(pieces).has(edge.reversed())
   } by {
     prove edges.has(edge)
-    prove edges.has(edge.reversed())
   }
 
   true
@@ -124,7 +123,6 @@ pub fn has_whole_borders(pieces: [Piece]) -> Bool {
   }
 
   edges = pieces.flat_map(piece => edges_of(piece.corners))
-  prove edges == coverage.all_edges(pieces)
   seams.are_whole(edges)
 }
 

@@ -69,6 +69,8 @@ pub proof fn on_part_is_on_whole(point: Point, part: Edge, whole: Edge) {
   require is_on(point, part), is_on(part.from, whole), is_on(part.to, whole)
   claim is_on(point, whole)
 
+  // Each right side is zero. The first settles it unless the part is upright, and then the second
+  // does.
   spec (a, b, p, q) = (whole.from, whole.to, part.from, part.to)
   prove exact_turn(a, b, point) * (q.x - p.x)
     == exact_turn(a, b, p) * (q.x - point.x)
@@ -197,6 +199,8 @@ pub proof fn laps_become_counts(pieces: [Piece], polygons: [Polygon], spot: Spot
     piece => laps(piece.corners, spot),
     polygon => depth(polygon, spot),
   )
+
+  // This rules out an overlap, and the step below does the same for each polygon's own pieces.
   count_follows_sum(pieces, spot)
   prove every number, polygon in polygons {
     pieces_from(pieces, number).count(piece => covers(piece.corners, spot)) == depth(polygon, spot)

@@ -50,7 +50,6 @@ pub fn are_whole(edges: [Edge]) -> Bool {
 
   if not is_ordered { return false }
 
-  prove every edge in edges { lined_up.has(rightward(edge)) }
   prove every i in 0..lined_up.size {
     every j in 0..lined_up.size { match_if_they_touch(lined_up[i], lined_up[j]) }
   } by {
@@ -61,7 +60,6 @@ pub fn are_whole(edges: [Edge]) -> Bool {
   prove every one in edges {
     every other in edges { match_if_they_touch(one, other) }
   } by {
-    prove match_if_they_touch(rightward(one), rightward(other))
     direction_is_ignored(one, other)
   }
 
@@ -93,8 +91,6 @@ proof fn sides_agree(ux: Int, uy: Int, vx: Int, vy: Int, wx: Int, wy: Int) {
   require vx > 0 or (vx == 0 and vy > 0)
   require ux * vy - uy * vx == 0
   claim (ux * wy - uy * wx).sign() == (vx * wy - vy * wx).sign()
-
-  prove (ux * wy - uy * wx) * vx == (vx * wy - vy * wx) * ux
 }
 
 proof fn steepness_chains(ux: Int, uy: Int, vx: Int, vy: Int, wx: Int, wy: Int) {
@@ -103,8 +99,6 @@ proof fn steepness_chains(ux: Int, uy: Int, vx: Int, vy: Int, wx: Int, wy: Int) 
   require wx > 0 or (wx == 0 and wy > 0)
   require ux * vy - uy * vx > 0, vx * wy - vy * wx > 0
   claim ux * wy - uy * wx > 0
-
-  prove (ux * wy - uy * wx) * vx == (ux * vy - uy * vx) * wx + (vx * wy - vy * wx) * ux
 }
 
 proof fn order_chains(a: Edge, b: Edge, c: Edge) {

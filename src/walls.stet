@@ -84,6 +84,7 @@ proof fn parts_are_walls(part: Edge, walls: [Edge], polygon: Polygon) {
       if is_part(part, wall) and is_part(wall, given) { is_part(part, given) }
     }
   } by {
+    // The same goes for both ends.
     coverage.on_part_is_on_whole(part.from, wall, given)
     coverage.on_part_is_on_whole(part.to, wall, given)
   }
@@ -96,7 +97,6 @@ fn split_all(edges: [Edge], facing: Facing) -> List<Edge> {
 
   var parts = List<Edge>()
   for at, edge in edges {
-    invariant every part in parts { is_part_of_any(part, edges) }
     invariant every spot: Spot { winding(parts, spot) == winding(edges[..at], spot) }
 
     match facing.get(edge) {
@@ -133,7 +133,6 @@ pub fn trimmed_edges(polygon: Polygon, number: Int, outside: Outside) -> List<Ed
   claim every spot: Spot { winding(result, spot) == depth(polygon, spot) }
 
   edges = given_edges(polygon)
-  prove every edge in edges { is_wall(edge, polygon) }
   facing = outside.trims.get(number) else return edges
   parts = split_all(edges, facing)
   prove every part in parts { is_wall(part, polygon) } by { parts_are_walls(part, edges, polygon) }

@@ -40,6 +40,8 @@ fn firsts_of(piece_count: Size, shared: [SharedEdge]) -> List<Size> {
   }
 
   for done, edge in shared {
+    // A group has only pieces that can reach its first, and has both sides of each edge that's
+    // done.
     invariant every at in 0..piece_count { can_walk(at, groups.smallest_in_set(at), shared) }
     invariant every joined in shared[..done] {
       groups.smallest_in_set(joined.left) == groups.smallest_in_set(joined.right)
@@ -83,7 +85,6 @@ pub fn zones_of(piece_count: Size, shared: [SharedEdge]) -> List<Int> {
   for at, first in firsts {
     invariant zones.size == at and every zone in zones { 0 <= zone < zone_count }
     invariant zone_count == 0 or zones.has(zone_count - 1)
-    invariant every one, zone in zones { zone == 0 or zones[..one].has(zone - 1) }
     invariant every one in 0..at {
       every other in 0..at {
         (zones[one] == zones[other]) == (firsts[one] == firsts[other])
@@ -124,6 +125,7 @@ proof fn edge_joins_groups(edge: SharedEdge, left: Int, right: Int, shared: [Sha
 
   prove is_walk(Walk { pieces: [edge.right, edge.left] }.pieces, edge.right, edge.left, shared)
 
+  // The walk goes from `right` back to the edge, across it, and on to `left`.
   walks_join(edge.right, edge.left, left, shared)
   walks_reverse(edge.right, right, shared)
   walks_join(right, edge.right, left, shared)
