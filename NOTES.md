@@ -1,7 +1,11 @@
 # Notes
 
 ## Open questions about the spec
-None.
+- With `--map --drop-straight`, should a straight corner stay where a neighbor's real corner is on
+  their border, as when a narrow road ends against a long wall? The ticket would leave it out, but
+  then the border wouldn't be whole edges of both, which breaks rule 9, and the road would lose its
+  shared edge and its zone. So it stays, and counts toward the limit. Leaving it out would need
+  shared edges that are only part of a piece's edge.
 
 ## Rules that must always hold
 1. No piece has a dent.
@@ -16,15 +20,19 @@ None.
 9. Wherever two pieces touch along a line, whatever their polygons, that line is made of whole edges
    of both, and each is listed once as shared.
 10. Two pieces have the same zone exactly when I can walk from one to the other across shared edges.
+11. Leaving out corners never changes the shape: each polygon's pieces cover just what they cover
+    without `--drop-straight`.
+12. An input is refused with `--drop-straight` just when it's refused without it, and with the same
+    message.
 
-All of them hold with `--map` too.
+All of them hold with `--map` and `--drop-straight` too.
 
 ## Other rules
 - A corner that's repeated at once, or repeated at the end to close the ring, counts once. A ring
   needs three corners after that.
-- A corner on a straight line is kept, and counts toward the limit.
+- Without `--drop-straight`, a corner on a straight line is kept, and counts toward the limit.
 - Where a corner touches the middle of another edge, even another polygon's, it becomes a corner of
-  the pieces along that edge.
+  the pieces along that edge, unless `--drop-straight` leaves it out.
 - The list is short enough when no two pieces of one polygon could be merged.
 - A ring may touch itself at a point, but may not cross itself there, even if the lobes that
   meet there wouldn't overlap.
@@ -50,3 +58,8 @@ All of them hold with `--map` too.
 - A refusal never names what `--map` allows. A ring that's given twice is refused as an overlap, or
   as a hole inside another.
 - A shape that's cut without `--map` gets the same pieces and shared edges with it.
+
+## Other rules with `--drop-straight`
+- A corner that's left out of one polygon stays in another for which it's a real corner.
+- The pieces are those that I'd get by taking the straight corners out by hand, unless another
+  polygon's tip touches an edge, which would then be split there.
