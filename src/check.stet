@@ -7,34 +7,41 @@ import ./overlap
 import ./pairing { pair_off }
 import ./pieces { Piece, has_edge, pieces_from }
 import ./polygons { Polygon }
-import ./rules { depth, is_original, is_wall, laps, match_if_they_touch, polygon_area, ring_area }
+import ./rules { depth, is_original, is_walled, laps, match_if_they_touch, polygon_area, ring_area }
 import ./seams
 import ./spots { Spot, winding }
+import ./straight { Run }
 import ./sweep { Outside }
-import ./walls { area_of, walls_of }
+import ./walls { area_of, joined_walls }
 
 fn is_good_piece(piece: Piece, limit: Int) -> Bool {
   3 <= piece.corners.size <= limit and piece.double_area() > 0 and is_convex(piece.corners)
 }
 
 // True if each edge of the pieces is a wall, or has one of the pieces on its other side.
-pub spec fn fit_together(pieces: [Piece], polygon: Polygon) -> Bool {
+pub spec fn fit_together(pieces: [Piece], polygon: Polygon, may_join: Bool) -> Bool {
   every edge in coverage.all_edges(pieces) {
-    is_wall(edge, polygon) or coverage.all_edges(pieces).has(edge.reversed())
+    is_walled(edge, polygon, may_join) or coverage.all_edges(pieces).has(edge.reversed())
   }
 }
 
 // True if the pieces' edges pair off in opposite directions, apart from just the polygon's own.
-fn fills(pieces: [Piece], polygon: Polygon, number: Int, outside: Outside) -> Bool {
+fn fills(
+  pieces: [Piece],
+  polygon: Polygon,
+  number: Int,
+  outside: Outside,
+  runs: [List<Run>] = [],
+) -> Bool {
   proved require every piece in pieces { ring_area(piece.corners) > 0 }
-  claim if result { fit_together(pieces, polygon) }
+  claim if result { fit_together(pieces, polygon, may_join: runs.size > 0) }
   claim every spot: Spot {
     if result {
       pieces.sum(piece => laps(piece.corners, spot)) == depth(polygon, spot)
     }
   }
 
-  walls = walls_of(polygon, number, outside)
+  walls = joined_walls(polygon, number, outside, runs) else return false
   edges = pieces.flat_map(piece => edges_of(piece.corners)) + walls.map(wall => wall.reversed())
   prove edges == coverage.all_edges(pieces) + coverage.all_reversed(walls)
   if not pair_off(edges) { return false }
@@ -70,25 +77,34 @@ fn has_given_area(pieces: [Piece], polygon: Polygon) -> Bool {
 }
 
 // True if the pieces have the polygon's area, fit together, and are just where it is.
-spec fn make_up(pieces: [Piece], polygon: Polygon) -> Bool {
+spec fn make_up(pieces: [Piece], polygon: Polygon, may_join: Bool) -> Bool {
   pieces.sum(piece => ring_area(piece.corners)) == polygon_area(polygon)
-    and fit_together(pieces, polygon)
+    and fit_together(pieces, polygon, may_join)
     and every spot: Spot {
       pieces.sum(piece => laps(piece.corners, spot)) == depth(polygon, spot)
     }
 }
 
-fn make_up_each_polygon(pieces: [Piece], polygons: [Polygon], outside: Outside) -> Bool {
+fn make_up_each_polygon(
+  pieces: [Piece],
+  polygons: [Polygon],
+  outside: Outside,
+  runs: [List<Run>] = [],
+) -> Bool {
   proved require every piece in pieces { ring_area(piece.corners) > 0 }
   claim if result {
-    every number, polygon in polygons { make_up(pieces_from(pieces, number), polygon) }
+    every number, polygon in polygons {
+      make_up(pieces_from(pieces, number), polygon, may_join: runs.size > 0)
+    }
   }
 
   groups = pieces.group_by(piece => piece.polygon)
   for number, polygon in polygons {
     own = groups.get(number) else []  // A map's holes may leave nothing of a polygon.
     prove own == pieces_from(pieces, number)
-    if not has_given_area(own, polygon) or not fills(own, polygon, number, outside) { return false }
+    if not has_given_area(own, polygon) or not fills(own, polygon, number, outside, runs) {
+      return false
+    }
   }
 
   true
@@ -105,12 +121,18 @@ fn uses_only_given_corners(pieces: [Piece], polygons: [Polygon]) -> Bool {
   pieces.all(piece => piece.corners.all(corner => given.has(corner)))
 }
 
-// What this shows is claimed in src/cutter.stet. Wrong hints in `outside` can't make a wrong cut
-// pass.
-pub fn is_right(pieces: [Piece], polygons: [Polygon], outside: Outside, limit: Int) -> Bool {
+// What this shows is claimed in src/cutter.stet. Wrong hints in `outside` or `runs` can't make a
+// wrong cut pass. There are runs for each polygon if straight corners were left out, and else none.
+pub fn is_right(
+  pieces: [Piece],
+  polygons: [Polygon],
+  outside: Outside,
+  limit: Int,
+  runs: [List<Run>] = [],
+) -> Bool {
   pieces.all(piece => is_good_piece(piece, limit) and 0 <= piece.polygon < polygons.size)
     and uses_only_given_corners(pieces, polygons)
-    and make_up_each_polygon(pieces, polygons, outside)
+    and make_up_each_polygon(pieces, polygons, outside, runs)
     and overlap.is_ruled_out(polygons, outside)
 }
 
@@ -126,13 +148,20 @@ pub fn has_whole_borders(pieces: [Piece]) -> Bool {
   seams.are_whole(edges)
 }
 
-pub proof fn wall_or_neighbor(pieces: [Piece], polygon: Polygon, piece: Piece, edge: Edge) {
-  require fit_together(pieces_from(pieces, piece.polygon), polygon)
+pub proof fn wall_or_neighbor(
+  pieces: [Piece],
+  polygon: Polygon,
+  piece: Piece,
+  edge: Edge,
+  may_join: Bool,
+) {
+  require fit_together(pieces_from(pieces, piece.polygon), polygon, may_join)
   require pieces.has(piece), has_edge(piece, edge)
-  claim is_wall(edge, polygon) or any other in pieces { has_edge(other, edge.reversed()) }
+  claim is_walled(edge, polygon, may_join)
+    or any other in pieces { has_edge(other, edge.reversed()) }
 
   spec own = pieces_from(pieces, piece.polygon)
   prove own.has(piece)
   prove coverage.all_edges(own).has(edge)
-  prove is_wall(edge, polygon) or any other in own { has_edge(other, edge.reversed()) }
+  prove is_walled(edge, polygon, may_join) or any other in own { has_edge(other, edge.reversed()) }
 }

@@ -89,3 +89,29 @@ test "a border has to be split alike on both sides" {
   expect has_whole_borders(numbered("0: 0,0 2,0 2,1 2,2; 1: 2,0 3,0 2,1"))
   expect not has_whole_borders(numbered("0: 0,0 2,0 2,2; 1: 2,0 3,0 2,1"))
 }
+
+// Each run is written as all of its corners.
+fn accepts_joined(outline: Str, piece: Str, runs: Str) -> Bool {
+  proposed = runs.split(';').map(text => {
+    path = ring(text)
+    Run { edge: Edge { from: path[0], to: path[path.size - 1] }, left_out: path[1..path.size - 1] }
+  })
+
+  outside = sweep.survey(shape(outline)).outside
+  is_right(numbered("0: {piece}"), shape(outline), outside, 8, [proposed])
+}
+
+test "an edge may join walls that are in a line, if a run lists them" {
+  (outline, piece) = ("0,0 1,0 2,0 3,0 0,3", "0,0 3,0 0,3")
+  expect accepts_joined(outline, piece, "0,0 1,0 2,0 3,0; 3,0 0,3; 0,3 0,0")
+  expect not accepts_joined(outline, piece, "0,0 1,0 3,0; 3,0 0,3; 0,3 0,0")
+  expect not accepts(outline, piece)
+}
+
+test "a run can't smooth out a bend, even if the area stays the same" {
+  expect not accepts_joined(
+    "0,0 3,1 6,-1 9,0 0,9",
+    "0,0 9,0 0,9",
+    "0,0 3,1 6,-1 9,0; 9,0 0,9; 0,9 0,0",
+  )
+}

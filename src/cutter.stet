@@ -127,7 +127,7 @@ pub fn cut(polygons: [Polygon], limit: CornerLimit, is_map: Bool = false) -> Lis
         or any other in pieces { has_edge(other, edge.reversed()) }
     }
   } by {
-    check.wall_or_neighbor(pieces, polygons[piece.polygon], piece, edge)
+    check.wall_or_neighbor(pieces, polygons[piece.polygon], piece, edge, false)
   }
 
   proof coverage.areas_add_up(pieces, polygons)

@@ -1,6 +1,6 @@
 // What the rules in NOTES.md mean, in terms of the given polygons. Nothing here runs, and nothing
 // here calls the code that it judges.
-import ./geometry { Edge, Point, exact_turn, ring_edges }
+import ./geometry { Edge, Point, exact_turn, path_edges, ring_edges }
 import ./polygons { Polygon }
 import ./spots { Spot, winding }
 
@@ -65,6 +65,19 @@ pub spec fn polygon_edges(polygon: Polygon) -> [Edge] {
 // True if the edge is all or part of an edge of the outline or a hole.
 pub spec fn is_wall(edge: Edge, polygon: Polygon) -> Bool {
   any given in polygon_edges(polygon) { is_on(edge.from, given) and is_on(edge.to, given) }
+}
+
+// True if the path goes from one end of the edge to the other, and never leaves it or the walls.
+pub spec fn follows_walls(path: [Point], edge: Edge, polygon: Polygon) -> Bool {
+  path.first() == edge.from
+    and path.last() == edge.to
+    and every step in path_edges(path) { is_on(step.to, edge) and is_wall(step, polygon) }
+}
+
+// True if the edge is a wall, or several in a line if they may be joined.
+pub spec fn is_walled(edge: Edge, polygon: Polygon, may_join: Bool) -> Bool {
+  is_wall(edge, polygon)
+    or (may_join and any path: List<Point> { follows_walls(path, edge, polygon) })
 }
 
 // Shows on examples that these definitions mean what they say.

@@ -4,8 +4,9 @@ import ./coverage
 import ./geometry { Edge, Point, double_area, edges_of, path_edges, ring_edges, steps_of, turn }
 import ./pairing { pair_off }
 import ./polygons { Polygon }
-import ./rules { depth, is_on, is_wall, laps, polygon_edges, ring_area }
+import ./rules { depth, follows_walls, is_on, is_wall, is_walled, laps, polygon_edges, ring_area }
 import ./spots { Spot, crossing, winding }
+import ./straight { Run }
 import ./sweep { Facing, Outside }
 
 pub fn area_of(ring: [Point]) -> i128 {
@@ -140,7 +141,7 @@ pub fn trimmed_edges(polygon: Polygon, number: Int, outside: Outside) -> List<Ed
 }
 
 // Returns the same, split wherever a corner touches one.
-pub fn walls_of(polygon: Polygon, number: Int, outside: Outside) -> List<Edge> {
+fn walls_of(polygon: Polygon, number: Int, outside: Outside) -> List<Edge> {
   claim every wall in result { is_wall(wall, polygon) }
   claim every spot: Spot { winding(result, spot) == depth(polygon, spot) }
 
@@ -148,4 +149,32 @@ pub fn walls_of(polygon: Polygon, number: Int, outside: Outside) -> List<Edge> {
   walls = split_all(edges, outside.facing)
   prove every wall in walls { is_wall(wall, polygon) } by { parts_are_walls(wall, edges, polygon) }
   walls
+}
+
+// Returns the same, joined into the polygon's runs if any are given. It's none unless those are
+// made of just its walls.
+pub fn joined_walls(
+  polygon: Polygon,
+  number: Int,
+  outside: Outside,
+  runs: [List<Run>],
+) -> List<Edge>? {
+  claim if result is some(edges) {
+    every edge in edges { is_walled(edge, polygon, may_join: runs.size > 0) }
+  }
+
+  claim if result is some(edges) {
+    every spot: Spot { winding(edges, spot) == depth(polygon, spot) }
+  }
+
+  walls = walls_of(polygon, number, outside)
+  if runs.is_empty() { return walls }
+
+  var joined = List<Edge>(), parts = List<Edge>()
+  for run in runs[number] {
+    joined.push(run.edge)
+    parts.extend(split(run.edge, run.left_out))
+  }
+
+  if parts.sorted() == walls.sorted() { joined } else { none }
 }
