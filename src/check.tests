@@ -108,6 +108,10 @@ test "an edge may join walls that are in a line, if a run lists them" {
   expect not accepts(outline, piece)
 }
 
+test "a run needn't list a repeated corner twice" {
+  expect accepts_joined("0,0 1,0 1,0 3,0 0,3 0,0", "0,0 3,0 0,3", "0,0 1,0 3,0; 3,0 0,3; 0,3 0,0")
+}
+
 test "a run can't smooth out a bend, even if the area stays the same" {
   expect not accepts_joined(
     "0,0 3,1 6,-1 9,0 0,9",

@@ -1,4 +1,4 @@
-// Takes polygons through each stage: sweep, bridge, clip, flip, merge and check.
+// Takes polygons through each stage: sweep, straighten, bridge, clip, flip, merge and check.
 import ./check
 import ./coverage
 import ./ears
@@ -9,9 +9,10 @@ import ./mesh { Mesh }
 import ./pieces { Piece, has_edge, pieces_from }
 import ./polygons { Polygon }
 import ./rules {
-  covers, depth, has_no_dent, is_original, is_wall, match_if_they_touch, polygon_area, ring_area,
+  covers, depth, has_no_dent, is_original, is_walled, match_if_they_touch, polygon_area, ring_area,
 }
 import ./spots { Spot }
+import ./straight
 import ./sweep { Region, Survey }
 
 fn pieces_of(regions: [Region], limit: CornerLimit) -> List<Piece> {
@@ -34,7 +35,12 @@ fn pieces_of(regions: [Region], limit: CornerLimit) -> List<Piece> {
 }
 
 // Fails with a Flaw if the polygons can't be cut. Only in a map may edges run along each other.
-pub fn cut(polygons: [Polygon], limit: CornerLimit, is_map: Bool = false) -> List<Piece> {
+pub fn cut(
+  polygons: [Polygon],
+  limit: CornerLimit,
+  is_map: Bool = false,
+  drops_straight: Bool = false,
+) -> List<Piece> {
   // Each piece names one of the given polygons.
   claim if succeeds {
     every piece in result { 0 <= piece.polygon < polygons.size }
@@ -57,11 +63,11 @@ pub fn cut(polygons: [Polygon], limit: CornerLimit, is_map: Bool = false) -> Lis
   }
 
   // Each edge of a piece is a wall of its polygon, or else a whole edge of a neighbor too, so
-  // `shared_edges` lists every edge that isn't a wall.
+  // `shared_edges` lists every edge that isn't a wall. Walls in a line are joined only on request.
   claim if succeeds {
     every piece in result {
       every edge in ring_edges(piece.corners) {
-        is_wall(edge, polygons[piece.polygon])
+        is_walled(edge, polygons[piece.polygon], may_join: drops_straight)
           or any other in result { has_edge(other, edge.reversed()) }
       }
     }
@@ -111,8 +117,13 @@ pub fn cut(polygons: [Polygon], limit: CornerLimit, is_map: Bool = false) -> Lis
     sweep.survey(polygons)
   }
 
-  pieces = pieces_of(regions, limit)
-  if not check.is_right(pieces, polygons, outside, limit)
+  // This comes after the survey, so that it can't change what's refused. The bridges are found
+  // again, since one may have ended at a corner that's left out.
+  runs: List<List<straight.Run>> = if drops_straight { straight.runs_of(regions) } else { [] }
+  straightened = runs.map(own => sweep.region_within(own.map(run => run.edge)))
+
+  pieces = pieces_of(if drops_straight { straightened } else { regions }, limit)
+  if not check.is_right(pieces, polygons, outside, limit, runs)
       or (is_map and not check.has_whole_borders(pieces)) {
     panic("the pieces failed their final check, which is a bug in this program")
   }
@@ -123,11 +134,11 @@ pub fn cut(polygons: [Polygon], limit: CornerLimit, is_map: Bool = false) -> Lis
 
   prove every piece in pieces {
     every edge in ring_edges(piece.corners) {
-      is_wall(edge, polygons[piece.polygon])
+      is_walled(edge, polygons[piece.polygon], may_join: drops_straight)
         or any other in pieces { has_edge(other, edge.reversed()) }
     }
   } by {
-    check.wall_or_neighbor(pieces, polygons[piece.polygon], piece, edge, false)
+    check.wall_or_neighbor(pieces, polygons[piece.polygon], piece, edge, drops_straight)
   }
 
   proof coverage.areas_add_up(pieces, polygons)

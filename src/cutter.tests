@@ -4,17 +4,34 @@ import ./pieces { shared_edges }
 import ./shapes { point, ring, shape }
 import ./geometry
 
+// Takes the pieces that were cut with every corner kept.
+fn compare_without_straight(polygons: [Polygon], limit: CornerLimit, is_map: Bool, usual: [Piece]) {
+  pieces = cut(polygons, limit, is_map, drops_straight: true)
+  model.expect_right_pieces(polygons, limit, pieces, drops_straight: true)
+  model.expect_right_neighbors(pieces, limit, shared_edges(pieces, is_map))
+  if corners_in(pieces) == corners_in(usual) { expect pieces == usual }
+  if not is_map {
+    expect cut(polygons, limit, is_map: true, drops_straight: true) == pieces
+  }
+}
+
+fn corners_in(pieces: [Piece]) -> Set<(Int, geometry.Point)> {
+  Set.of(pieces.flat_map(piece => piece.corners.map(corner => (piece.polygon, corner))))
+}
+
 // Returns none if the map was refused, after comparing all that happened with the model.
 fn compare_map_with_model(polygons: [Polygon], limit: CornerLimit) -> List<Piece>? {
   pieces = cut(polygons, limit, is_map: true) catch flaw {
     expect not model.can_be_cut_as_map(polygons)
     expect model.has_flaw_as_map(polygons, flaw)
+    expect cut(polygons, limit, is_map: true, drops_straight: true) fails flaw
     return none
   }
 
   expect model.can_be_cut_as_map(polygons)
   model.expect_right_pieces(polygons, limit, pieces)
   model.expect_right_neighbors(pieces, limit, shared_edges(pieces, is_map: true))
+  compare_without_straight(polygons, limit, is_map: true, usual: pieces)
   pieces
 }
 
@@ -23,6 +40,7 @@ fn compare_with_model(polygons: [Polygon], limit: CornerLimit) -> Bool {
   pieces = cut(polygons, limit) catch flaw {
     expect not model.can_be_cut(polygons)
     expect model.has_flaw(polygons, flaw)
+    expect cut(polygons, limit, drops_straight: true) fails flaw
     return false
   }
 
@@ -30,6 +48,7 @@ fn compare_with_model(polygons: [Polygon], limit: CornerLimit) -> Bool {
   model.expect_right_pieces(polygons, limit, pieces)
   model.expect_right_neighbors(pieces, limit, shared_edges(pieces))
   expect cut(polygons, limit, is_map: true) == pieces
+  compare_without_straight(polygons, limit, is_map: false, usual: pieces)
   true
 }
 
@@ -51,6 +70,8 @@ test "awkward shapes follow every rule" {
     "0,4 9,0 9,8 / 3,4 5,3 5,4 / 3,4 5,5 4,5",
     "0,0 12,0 6,6; 2,2 2,4 0,9; 4,4 5,9 3,9; 8,4 12,9 12,4",
     "0,0 4,0 3,2 5,2 4,0 9,0 9,9 0,9",
+    "0,0 2,0 9,0 9,9 4,0 0,9",
+    "0,0 9,0 9,9 0,9 / 2,2 7,2 7,7 2,7; 2,4 4,2 7,4 4,7",
   )
   expect compare_with_model(shape(awkward), each(3, 4, 5, 100))
 }
@@ -157,6 +178,31 @@ test "a shape is cut the same way at the largest size" (seed: u64) {
     == cut(small, 8).map(piece => enlarged(piece.corners))
 }
 
+// The ring with a corner at every whole point along it.
+fn traced(corners: [geometry.Point]) -> List<geometry.Point> {
+  geometry.edges_of(corners).flat_map(edge => {
+    (dx, dy) = (edge.to.x - edge.from.x, edge.to.y - edge.from.y)
+    steps = dx.gcd(dy)
+    List.filled_by(steps, at => point(edge.from.x + at * dx / steps, edge.from.y + at * dy / steps))
+  })
+}
+
+test "leaving out straight corners is the same as taking them out by hand" {
+  plain = shape(
+    each(
+      "0,0 40,0 40,2 0,2",
+      "0,0 30,0 30,12 18,6 0,24 / 3,3 9,3 3,9 / 12,2 16,2 16,4 12,4; 4,4 6,4 4,6",
+    )
+  )
+  tiled = plain.map(polygon => Polygon {
+    outline: traced(polygon.outline),
+    holes: polygon.holes.map(hole => traced(hole)),
+  })
+
+  limit = each(3, 4, 8)
+  expect cut(tiled, limit, is_map: each(false, true), drops_straight: true) == cut(plain, limit)
+}
+
 test "awkward maps follow every rule" {
   awkward = each(
     "0,0 4,0 4,4 0,4; 4,1 6,1 6,3 4,3 4,2; 4,3 6,3 6,9 4,9",
@@ -170,6 +216,8 @@ test "awkward maps follow every rule" {
     "0,0 4,0 4,4 0,4 / 0,0 4,0 0,4; 0,0 4,0 4,4 0,4 / 4,0 4,4 0,4",
     "0,0 9,0 9,9 0,9 / 0,0 9,0 9,1 0,1 / 0,1 1,1 1,9 0,9 / 4,4 5,4 5,5 / 4,4 5,5 4,5",
     "0,0 9,0 9,9 0,9 / 1,1 8,1 8,3 1,3 / 1,6 8,6 8,8 1,8 / 1,3 3,3 3,6 1,6 / 6,3 8,3 8,6 6,6",
+    "0,0 4,0 4,4 0,4; 4,0 8,0 8,4 4,4 / 4,2 6,1 6,3; 4,2 6,1 6,3",
+    "0,0 4,0 4,9 0,9; 4,0 6,0 4,2; 4,2 7,1 7,3; 4,5 7,4 7,6",
   )
   expect compare_map_with_model(shape(awkward), each(3, 4, 5, 100)) is not none
 }

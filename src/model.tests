@@ -158,6 +158,31 @@ fn kept_corners(polygon: Polygon) -> List<Point> {
   all_rings(polygon).flatten().filter(corner => edges.any(edge => lies_on(corner, edge)))
 }
 
+// The parts of the walls that meet at the corner, each heading away from it.
+fn spokes(edges: [Segment], corner: Point) -> List<Segment> {
+  edges
+    .filter(edge => lies_on(corner, edge))
+    .flat_map(((a, b)) => [(corner, a), (corner, b)])
+    .filter(((_, end)) => end != corner)
+}
+
+fn is_straight(meeting: [Segment]) -> Bool {
+  meeting is [(corner, a), (_, b)] and lies_on(corner, (a, b))
+}
+
+// For each polygon, the corners that are straight for it, less those that a neighbor along the same
+// line has to have.
+fn left_out(polygons: [Polygon], corners: [Point]) -> List<List<Point>> {
+  boundaries = polygons.map(polygon => all_walls(polygon))
+  boundaries.map(boundary => corners.filter(corner => {
+    own = spokes(boundary, corner)
+    is_straight(own) and boundaries.all(other => {
+      theirs = spokes(other, corner)
+      is_straight(theirs) or not theirs.any(spoke => own.any(wall => clash(spoke, wall)))
+    })
+  }))
+}
+
 pub fn can_be_cut_as_map(polygons: [Polygon]) -> Bool {
   polygons.flat_map(polygon => all_rings(polygon)).all(outline => can_be_cut([Polygon { outline }]))
     and not polygons.any(polygon => any_cross(all_segments([polygon])))
@@ -187,9 +212,20 @@ fn path_from(ring: [Point], first: Point) -> List<Point> {
   List.filled_by(ring.size - 1, at => ring[(start + at) % ring.size])
 }
 
-pub fn expect_right_pieces(polygons: [Polygon], limit: Int, pieces: [Piece]) {
+pub fn expect_right_pieces(
+  polygons: [Polygon],
+  limit: Int,
+  pieces: [Piece],
+  drops_straight: Bool = false,
+) {
   expect pieces.map(piece => (piece.polygon, piece.corners)).is_sorted()
   originals = polygons.flat_map(polygon => kept_corners(polygon))
+  dropped = if drops_straight {
+    left_out(polygons, originals)
+  } else {
+    List.filled(polygons.size, List<Point>())
+  }
+
   for at, piece in pieces {
     Piece { corners, polygon } = piece
     expect corners.first() == corners.min()
@@ -197,7 +233,8 @@ pub fn expect_right_pieces(polygons: [Polygon], limit: Int, pieces: [Piece]) {
     expect Set.of(corners).size == corners.size and corners.size <= limit
     expect corners.all(corner => originals.has(corner)) and 0 <= polygon < polygons.size
     for corner in originals {
-      expect corners.has(corner) == segments(corners).any(edge => lies_on(corner, edge))
+      is_touched = segments(corners).any(edge => lies_on(corner, edge))
+      expect corners.has(corner) == (is_touched and not dropped[polygon].has(corner))
     }
 
     for earlier in pieces[..at] {
@@ -210,7 +247,10 @@ pub fn expect_right_pieces(polygons: [Polygon], limit: Int, pieces: [Piece]) {
     own = pieces.filter(piece => piece.polygon == at)
     expect own.sum(piece => twice_area(piece.corners))
       == twice_area(polygon.outline).abs() - polygon.holes.sum(hole => twice_area(hole).abs())
-    expect kept_corners(polygon).all(corner => own.any(piece => piece.corners.has(corner)))
+    for corner in kept_corners(polygon) {
+      expect own.any(piece => piece.corners.has(corner)) != dropped[at].has(corner)
+    }
+
     for probe in points {
       expect own.sum(piece => winding(piece.corners, probe)) == layers(polygon, probe)
     }

@@ -352,3 +352,14 @@ pub fn survey_map(polygons: [Polygon]) -> Survey {
   whole.outside.trims = trims
   whole
 }
+
+// Finds the bridges for the boundary of one polygon, which is known to have no flaw. It's swept by
+// itself, so no other polygon's corner splits its edges.
+pub fn region_within(edges: [Edge]) -> Region {
+  chains = edges.map(edge => Chain { name: RingName { polygon: 0, hole: none }, edges: [edge] })
+  alone = sweep_across(chains, :between_polygons).into_survey(1) catch _ {
+    panic("a boundary that was surveyed has no flaw")
+  }
+
+  alone.regions[0]
+}

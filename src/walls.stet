@@ -176,5 +176,7 @@ pub fn joined_walls(
     parts.extend(split(run.edge, run.left_out))
   }
 
-  if parts.sorted() == walls.sorted() { joined } else { none }
+  // A repeated corner makes a wall of no length, which no run has.
+  proper = walls.filter(wall => wall.from != wall.to)
+  if parts.sorted() == proper.sorted() { joined } else { none }
 }
