@@ -17,6 +17,7 @@ data Options {
   file: cli.FileOrDash?,
   max_corners: CornerLimit = 8,  // the most corners that a piece may have
   map: Bool,                     // let polygons and holes lie side by side
+  drop_straight: Bool,           // leave out the corners on a straight line
   svg: cli.File?,                // also save a drawing of the pieces
 }
 
@@ -39,10 +40,11 @@ fn refuse_clash(options: Options, svg: Path) {
 
 fn run(options: Options) {
   // The pieces that are printed and drawn are a cut of the polygons that were read, within the
-  // chosen limit. They're treated as a map just when that was asked for.
-  claim before cutter.cut(polygons, limit, is_map) {
+  // chosen limit. They're treated as a map, or lose straight corners, just when that was asked for.
+  claim before cutter.cut(polygons, limit, is_map, drops_straight) {
     limit == options.max_corners
       and is_map == options.map
+      and drops_straight == options.drop_straight
       and last document.read_polygons returned given
       and given == polygons
   }
@@ -62,7 +64,8 @@ fn run(options: Options) {
   if options.svg is some(svg) { refuse_clash(options, svg.path()) }
 
   source = io.reader_or_stdin(options.file?.path()).read_all()
-  pieces = cutter.cut(document.read_polygons(source), options.max_corners, options.map)
+  polygons = document.read_polygons(source)
+  pieces = cutter.cut(polygons, options.max_corners, options.map, options.drop_straight)
   if options.svg is some(svg) {
     io.save_or_print(svg.path(), add => add(drawing.draw(pieces, options.map)))
   }

@@ -175,7 +175,7 @@ test "a drawing never replaces the input, and isn't made for bad input" with sce
 }
 
 // Takes the lines of the pieces and of the shared edges.
-fn printed(area: Int, pieces: [Str], shared: [Str]) -> CommandResult {
+fn printed<Area: Shown>(area: Area, pieces: [Str], shared: [Str]) -> CommandResult {
   lists = [pieces, shared].map(lines => if lines.is_empty() {
     "[]"
   } else {
@@ -272,5 +272,122 @@ test "a map's hole may not lie against the outside of its outline" with scenario
       1,
       "a hole of polygons[0] is outside its outline or inside another hole, at [4, 1]",
     )
+  })
+}
+
+fn cut_straight(text: Str, options: Str = "") -> CommandResult {
+  run_command("--drop-straight {options}", input: as_input(shape(text)))
+}
+
+test "a traced platform is one piece, wherever its ring starts" with scenarios {
+  with_tool(() => {
+    expect cut_straight("2,0 1,0 0,0 0,1 1,1 2,1 3,1 4,1 5,1 5,0 4,0 3,0 3,0 2,0")
+      == printed(5, [`{"polygon": 0, "area": 5, "corners": [[0, 0], [5, 0], [5, 1], [0, 1]]}`], [])
+  })
+}
+
+test "straight corners on a slant don't count toward the limit" with scenarios {
+  with_tool(() => {
+    expect cut_straight("0,0 3,1 6,2 10,1 14,0 9,5 6,8 3,4", "-m 3") == printed(
+      42,
+      [
+        `{"polygon": 0, "area": 18, "corners": [[0, 0], [6, 2], [6, 8]]}`,
+        `{"polygon": 0, "area": 24, "corners": [[6, 2], [14, 0], [6, 8]]}`,
+      ],
+      [`{"pieces": [0, 1], "from": [6, 2], "to": [6, 8]}`],
+    )
+  })
+}
+
+test "the slightest bend is a real corner" with scenarios {
+  far = 999_999_999_999_999
+  corners = "[0, 0], [{far - 1}, {far - 2}], [{far}, {far - 1}], [0, {far - 1}]"
+  area = "499999999999998500000000000001.5"
+  with_tool(() => {
+    expect run_command("--drop-straight", input: with_outline("{corners}, [0, 7]"))
+      == printed(area, ["\{\"polygon\": 0, \"area\": {area}, \"corners\": [{corners}]}"], [])
+  })
+}
+
+test "a straight corner stays where a hole's tip touches it" with scenarios {
+  with_tool(() => {
+    expect cut_straight("0,0 2,0 4,0 8,0 0,8 / 4,0 4,4 2,4 0,4") == printed(
+      24,
+      [
+        `{"polygon": 0, "area": 8, "corners": [[0, 0], [4, 0], [0, 4]]}`,
+        `{"polygon": 0, "area": 8, "corners": [[0, 4], [4, 4], [0, 8]]}`,
+        `{"polygon": 0, "area": 8, "corners": [[4, 0], [8, 0], [4, 4]]}`,
+      ],
+      [],
+    )
+  })
+}
+
+test "another polygon's tip doesn't split a straight edge" with scenarios {
+  with_tool(() => {
+    expect cut_straight("0,0 4,0 4,4 0,4; 4,2 7,0 7,4", "-m 4") == printed(
+      22,
+      [
+        `{"polygon": 0, "area": 16, "corners": [[0, 0], [4, 0], [4, 4], [0, 4]]}`,
+        `{"polygon": 1, "area": 6, "corners": [[4, 2], [7, 0], [7, 4]]}`,
+      ],
+      [],
+    )
+  })
+}
+
+test "crates in a row make one straight wall" with scenarios {
+  with_tool(() => {
+    expect cut_straight("0,0 9,0 9,2 0,2 / 3,0 5,0 5,1 3,1 / 3,1 5,1 5,2 3,2", "--map -m 4")
+      == printed(
+        14,
+        [
+          `{"polygon": 0, "zone": 0, "area": 6, "corners": [[0, 0], [3, 0], [3, 2], [0, 2]]}`,
+          `{"polygon": 0, "zone": 1, "area": 8, "corners": [[5, 0], [9, 0], [9, 2], [5, 2]]}`,
+        ],
+        [],
+      )
+  })
+}
+
+test "a straight border is one shared edge" with scenarios {
+  with_tool(() => {
+    expect cut_straight("0,0 2,0 4,0 4,1 4,2 4,4 0,4; 4,0 6,0 6,4 4,4 4,3 4,2", "--map") == printed(
+      24,
+      [
+        `{"polygon": 0, "zone": 0, "area": 16, "corners": [[0, 0], [4, 0], [4, 4], [0, 4]]}`,
+        `{"polygon": 1, "zone": 0, "area": 8, "corners": [[4, 0], [6, 0], [6, 4], [4, 4]]}`,
+      ],
+      [`{"pieces": [0, 1], "from": [4, 0], "to": [4, 4]}`],
+    )
+  })
+}
+
+test "a ring that doubles back is still refused" with scenarios {
+  with_tool(() => {
+    expect cut_straight("0,0 6,0 4,0 4,4 0,4")
+      == refusal(1, "polygons[0].outline runs along itself from [4, 0]")
+  })
+}
+
+test "a wall keeps the corners where a road ends against it, so they're one zone" with scenarios {
+  with_tool(() => {
+    expect cut_straight("0,0 4,0 4,4 0,4; 4,1 6,1 6,3 4,3 4,2", "--map") == printed(
+      20,
+      [
+        `{"polygon": 0, "zone": 0, "area": 16, "corners": [[0, 0], [4, 0], [4, 1], [4, 3], [4, 4], [0, 4]]}`,
+        `{"polygon": 1, "zone": 0, "area": 4, "corners": [[4, 1], [6, 1], [6, 3], [4, 3]]}`,
+      ],
+      [`{"pieces": [0, 1], "from": [4, 1], "to": [4, 3]}`],
+    )
+  })
+}
+
+test "straight corners are left out of the drawing too" with scenarios {
+  with_tool(() => {
+    _ = run_command("arrow.json --svg plain.svg")
+    expect cut_straight("0,0 3,1 7,0 6,1 4,3 3,4", "--svg out.svg")
+      == CommandResult { stdout: arrow_pieces }
+    expect read_file("out.svg") is some(picture) and read_file("plain.svg") == picture
   })
 }

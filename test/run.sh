@@ -31,6 +31,7 @@ expect_text err 'no such file or folder'
 
 expect_exit 0 "$PROGRAM" --help
 expect_text out usage
+expect_text out --drop-straight
 
 cp in shape
 expect_exit 2 "$PROGRAM" --svg shape < shape
