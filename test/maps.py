@@ -96,10 +96,10 @@ def check(polygons, zone_count, answer):
     assert all(zones[edge["pieces"][0]] == zones[edge["pieces"][1]] for edge in shared)
 
 
-def cut(name, polygons, count):
+def cut(name, polygons, count, options=("--map",)):
     source = json.dumps({"polygons": [{"outline": rings[0], "holes": rings[1:]} for rings in polygons]})
     start = cpu_seconds()
-    command = [os.environ["PROGRAM"], "--map", "--svg", "out.svg"]
+    command = [os.environ["PROGRAM"], *options, "--svg", "out.svg"]
     run = subprocess.run(command, input=source.encode(), capture_output=True)
     seconds = cpu_seconds() - start
     print(f"{name}: {seconds:.1f} s", flush=True)
