@@ -7,13 +7,17 @@ import ./loops
 import ./merge { CornerLimit }
 import ./mesh { Mesh }
 import ./pieces { Piece, has_edge, pieces_from }
-import ./polygons { Polygon }
+import ./polygons { Flaw, Polygon }
 import ./rules {
   covers, depth, has_no_dent, is_original, is_walled, match_if_they_touch, polygon_area, ring_area,
 }
 import ./spots { Spot }
 import ./straight
 import ./sweep { Region, Survey }
+
+fn survey_of(polygons: [Polygon], is_map: Bool) -> Survey {
+  if is_map { sweep.survey_map(polygons) } else { sweep.survey(polygons) }
+}
 
 fn pieces_of(regions: [Region], limit: CornerLimit) -> List<Piece> {
   var pieces = List<Piece>()
@@ -41,6 +45,9 @@ pub fn cut(
   is_map: Bool = false,
   drops_straight: Bool = false,
 ) -> List<Piece> {
+  // It refuses just what the survey does, for the same flaw, with or without straight corners.
+  claim if survey_of(polygons, is_map) fails Flaw(flaw) { fails flaw } else { succeeds }
+
   // Each piece names one of the given polygons.
   claim if succeeds {
     every piece in result { 0 <= piece.polygon < polygons.size }
@@ -111,11 +118,7 @@ pub fn cut(
     result.sum(piece => ring_area(piece.corners)) == polygons.sum(polygon => polygon_area(polygon))
   }
 
-  Survey { regions, outside } = if is_map {
-    sweep.survey_map(polygons)
-  } else {
-    sweep.survey(polygons)
-  }
+  Survey { regions, outside } = survey_of(polygons, is_map)
 
   // This comes after the survey, so that it can't change what's refused. The bridges are found
   // again, since one may have ended at a corner that's left out.
@@ -143,4 +146,17 @@ pub fn cut(
 
   proof coverage.areas_add_up(pieces, polygons)
   pieces
+}
+
+// Each polygon's pieces cover just the same spots, with or without their straight corners.
+pub proof fn the_shape_is_the_same(polygons: [Polygon], limit: CornerLimit, is_map: Bool) {
+  claim if cut(polygons, limit, is_map, drops_straight: false) returns usual
+      and cut(polygons, limit, is_map, drops_straight: true) returns straightened {
+    every number in 0..polygons.size {
+      every spot: Spot {
+        pieces_from(straightened, number).count(piece => covers(piece.corners, spot))
+          == pieces_from(usual, number).count(piece => covers(piece.corners, spot))
+      }
+    }
+  }
 }

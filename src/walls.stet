@@ -56,7 +56,12 @@ fn touches(corner: Point, edge: Edge) -> Bool {
     and min(edge.from, edge.to) <= corner <= max(edge.from, edge.to)
 }
 
+spec fn path_along(edge: Edge, corners: [Point]) -> [Point] {
+  [edge.from] + corners.filter(corner => is_on(corner, edge)) + [edge.to]
+}
+
 fn split(edge: Edge, corners: [Point]) -> List<Edge> {
+  claim result == path_edges(path_along(edge, corners))
   claim every part in result { is_on(part.from, edge) and is_on(part.to, edge) }
   claim every spot: Spot { winding(result, spot) == crossing(edge.from, edge.to, spot) }
 
@@ -172,11 +177,35 @@ pub fn joined_walls(
 
   var joined = List<Edge>(), parts = List<Edge>()
   for run in runs[number] {
+    invariant every spot: Spot { winding(joined, spot) == winding(parts, spot) }
+    invariant if every part in parts { is_wall(part, polygon) } {
+      every edge in joined { is_walled(edge, polygon, may_join: true) }
+    }
+
     joined.push(run.edge)
     parts.extend(split(run.edge, run.left_out))
+    prove if every part in parts { is_wall(part, polygon) } {
+      follows_walls(path_along(run.edge, run.left_out), run.edge, polygon)
+    }
   }
 
   // A repeated corner makes a wall of no length, which no run has.
-  proper = walls.filter(wall => wall.from != wall.to)
-  if parts.sorted() == proper.sorted() { joined } else { none }
+  var proper = walls.filter(wall => wall.from != wall.to)
+  parts.sort()
+  proper.sort()
+  if parts != proper { return none }
+
+  prove every part in parts { is_wall(part, polygon) }
+  prove every spot: Spot { winding(parts, spot) == winding(walls, spot) } by {
+    points_add_nothing(walls, spot)
+    prove winding(parts, spot) == winding(proper, spot)
+  }
+
+  joined
+}
+
+proof fn points_add_nothing(edges: [Edge], spot: Spot) {
+  claim winding(edges.filter(edge => edge.from != edge.to), spot) == winding(edges, spot)
+
+  if edges.size > 0 { points_add_nothing(edges[..edges.size - 1], spot) }
 }
