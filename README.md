@@ -73,11 +73,38 @@ This larger one has crates against a wall and an island in a pond:
 - **Polygons** may run along each other, as long as their areas don't overlap. Their pieces share
   edges, perhaps several in a line, but are never merged.
 - **A corner** that no longer touches its own polygon's area is dropped. Every other is a corner of
-  each piece that it touches, on both sides of a border, and counts toward the limit.
+  each piece that it touches, on both sides of a border, and counts toward the limit, unless
+  `--drop-straight` leaves it out.
 - **Zones** say which pieces can be reached from which, across shared edges. Touching at a point
   joins nothing. They're numbered from 0, in the order of their first pieces.
 - **In the drawing,** a border between polygons is dashed and red. An edge with a piece on one side
   only is thick, and an edge inside a polygon is thin.
+
+## Corners on a straight line
+
+An outline that's traced from tiles has a corner at every tile, and those use up the limit. With
+`--drop-straight` they're left out, and the pieces are cut from the corners that remain:
+
+    $ echo '{"polygons": [{"outline": [[0,0], [1,0], [2,0], [3,0], [3,1], [2,1], [1,1], [0,1]]}]}' |
+        out/cutter --drop-straight --max-corners 4
+    {
+      "area": 3,
+      "pieces": [
+        {"polygon": 0, "area": 3, "corners": [[0, 0], [3, 0], [3, 1], [0, 1]]}
+      ],
+      "shared_edges": []
+    }
+
+It works with the other options, and changes neither the shape nor what's refused.
+
+- **A corner is straight,** for a polygon, where just two of that polygon's edges meet and one goes
+  exactly straight on from the other. It may be on an outline or a hole, or be another polygon's tip.
+- **The slightest bend stays.** So does a point where more than two of the polygon's own edges meet,
+  as when a hole's tip touches the outline.
+- **With `--map`,** it goes by the edges that the polygon has left, so crates in a row make one wall.
+- **On a border,** a corner is left out only if it's straight for both polygons. Where a narrow road
+  ends against a long wall, the wall keeps the road's two corners, and they count toward its limit.
+  Otherwise the two wouldn't share a whole edge. A neighbor that touches only at a point adds none.
 
 ## How sure it is
 
@@ -93,8 +120,9 @@ src/cutter.stet, in terms that src/rules.stet defines).
 - A point that's inside a polygon's outline and outside its holes is in a piece with that polygon's
   number, and no other point is. That's about the rings that you gave.
 - Each edge of a piece lies along its polygon's outline or a hole, or is a whole edge of a neighbor.
+  Only with `--drop-straight` may it lie along several of the given edges in a line.
 - With `--map`, two edges of pieces that touch along a line have the same two ends, whatever their
-  polygons. The rules above hold with `--map` too.
+  polygons. The rules above hold with `--map` and `--drop-straight` too.
 
 Listing the shared edges also checks that no two pieces have the same edge the same way around, and
 that neighbors are two different pieces. Without `--map`, it checks that they're of one polygon.
@@ -107,7 +135,10 @@ ring is only tested. A point that's right on an edge counts for just one side of
 - The shared edges are exactly those that two pieces have in common, each listed once, with the
   earlier piece on its left.
 - The pieces that go into the JSON and the drawing are the cut of the polygons that were read, with
-  the limit that you chose, and as a map just when you asked for one.
+  the limit that you chose, and with `--map` and `--drop-straight` just when you asked for them.
+- Polygons are refused with `--drop-straight` just when they are without it, and for the same flaw.
+  If they're cut, each polygon's pieces cover the same points either way. Both are about runs that
+  don't stop with exit code 101, and the second rests on the final check.
 - Two pieces have the same zone exactly when a chain of shared edges joins them. Zones are numbered
   from 0, in the order of their first pieces.
 - Given two edges, the test of whether they cross is exact, and the place that it gives is the whole
@@ -120,7 +151,8 @@ ring is only tested. A point that's right on an edge counts for just one side of
 - The rings that a refusal names really have that flaw, at the place that it gives.
 - No two pieces of one polygon are left that could be merged.
 - A map's pieces have just the corners that touch their own polygon's area, and have each of those
-  that they touch.
+  that they touch, apart from the straight ones with `--drop-straight`.
+- `--drop-straight` leaves out just the corners that are described above.
 - A shape that's cut without `--map` gets the same pieces with it.
 - The pieces and the shared edges are listed in order.
 - The JSON is read rightly, and the printed JSON and the drawing show the pieces, shared edges and
