@@ -43,7 +43,6 @@ fn fills(
 
   walls = joined_walls(polygon, number, outside, runs) else return false
   edges = pieces.flat_map(piece => edges_of(piece.corners)) + walls.map(wall => wall.reversed())
-  prove edges == coverage.all_edges(pieces) + coverage.all_reversed(walls)
   if not pair_off(edges) { return false }
 
   prove every spot: Spot {
@@ -55,8 +54,6 @@ fn fills(
 
   prove every edge in coverage.all_edges(pieces) {
     walls.has(edge) or coverage.all_edges(pieces).has(edge.reversed())
-  } by {
-    prove edges.has(edge)
   }
 
   true

@@ -69,13 +69,14 @@ pub proof fn on_part_is_on_whole(point: Point, part: Edge, whole: Edge) {
   require is_on(point, part), is_on(part.from, whole), is_on(part.to, whole)
   claim is_on(point, whole)
 
-  // Each right side is zero. The first settles it unless the part is upright, and then the second
-  // does.
+  // Each right side is zero. The first settles it unless the part is upright.
   spec (a, b, p, q) = (whole.from, whole.to, part.from, part.to)
   prove exact_turn(a, b, point) * (q.x - p.x)
     == exact_turn(a, b, p) * (q.x - point.x)
       + exact_turn(a, b, q) * (point.x - p.x)
       + exact_turn(p, q, point) * (b.x - a.x)
+
+  // And then this one does.
   prove exact_turn(a, b, point) * (q.y - p.y)
     == exact_turn(a, b, p) * (q.y - point.y)
       + exact_turn(a, b, q) * (point.y - p.y)

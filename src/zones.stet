@@ -129,7 +129,6 @@ proof fn edge_joins_groups(edge: SharedEdge, left: Int, right: Int, shared: [Sha
   walks_join(edge.right, edge.left, left, shared)
   walks_reverse(edge.right, right, shared)
   walks_join(right, edge.right, left, shared)
-  walks_reverse(right, left, shared)
 }
 
 proof fn walks_reverse(from: Int, to: Int, shared: [SharedEdge]) {
