@@ -43,6 +43,7 @@ be read or written.
 **Speed.** 100,000 corners take a second or two, however the shape is turned. A million take about
 600 MB, and usually 10 to 20 s. The slowest that were tried, a starburst and a square grid of holes,
 took 40 s and 70 s for a million. A map is about as fast: 25,000 square tiles take under a second.
+With `--drop-straight`, a million corners that are nearly all straight take a few seconds.
 
 ## Maps
 
