@@ -109,28 +109,31 @@ It works with the other options, and changes neither the shape nor what's refuse
 
 ## How sure it is
 
+The checks and proofs start from the polygons as they were read, and end with the pieces, shared
+edges and zones as they were found. Reading the JSON, printing and drawing are only tested. All of
+this holds with `--map` and `--drop-straight` too.
+
 **Checked on every run.** Every cut goes through a final check, in exact arithmetic. If that ever
 failed, the program would stop with exit code 101 and print no pieces. It's proved that the check
 can't be skipped, and that a cut which passes it keeps each of these rules (the claims on `cut` in
 src/cutter.stet, in terms that src/rules.stet defines).
 - No piece has a dent: none of its corners is on the outer side of any of its edges.
-- Each piece has an area above zero, is within the corner limit and has only original corners. One
-  of those may be from another polygon, where that touches the piece's edge.
+- Each piece has an area above zero, and is within the corner limit.
+- Every corner of a piece is a corner that you gave, of some polygon. That a piece has another
+  polygon's corner only where the two polygons touch is only tested.
 - The areas add up exactly to the original's, for each polygon and in all.
 - No point is in two pieces, even those of different polygons.
-- A point that's inside a polygon's outline and outside its holes is in a piece with that polygon's
-  number, and no other point is. That's about the rings that you gave.
+- A polygon's pieces cover just the points that are inside its outline and outside its holes.
 - Each edge of a piece lies along its polygon's outline or a hole, or is a whole edge of a neighbor.
-  Only with `--drop-straight` may it lie along several of the given edges in a line.
-- With `--map`, two edges of pieces that touch along a line have the same two ends, whatever their
-  polygons. The rules above hold with `--map` and `--drop-straight` too.
+  Only with `--drop-straight` may it span several of your edges in a line.
+- With `--map`, wherever two pieces touch along a line, that line is made of whole edges of both.
 
 Listing the shared edges also checks that no two pieces have the same edge the same way around, and
 that neighbors are two different pieces. Without `--map`, it checks that they're of one polygon.
 
-In these rules, "inside" is counted by how often a ring goes around the point, for points with any
-fractions as coordinates. That's the usual meaning unless a ring crosses itself, and refusing such a
-ring is only tested. A point that's right on an edge counts for just one side of it.
+In these rules, a point's coordinates may be fractions, and a point that's right on an edge counts
+for just one side of it. "Inside" goes by how often an outline or a hole winds around the point. That's
+the usual meaning unless it crosses itself, and refusing one that does is only tested.
 
 **Proved.**
 - The shared edges are exactly those that two pieces have in common, each listed once, with the
@@ -138,8 +141,8 @@ ring is only tested. A point that's right on an edge counts for just one side of
 - The pieces that go into the JSON and the drawing are the cut of the polygons that were read, with
   the limit that you chose, and with `--map` and `--drop-straight` just when you asked for them.
 - Polygons are refused with `--drop-straight` just when they are without it, and for the same flaw.
-  If they're cut, each polygon's pieces cover the same points either way. Both are about runs that
-  don't stop with exit code 101, and the second rests on the final check.
+  If they're cut, the final check makes sure that each polygon's pieces cover the same points either
+  way. It isn't proved that the option never makes a run stop with exit code 101.
 - Two pieces have the same zone exactly when a chain of shared edges joins them. Zones are numbered
   from 0, in the order of their first pieces.
 - Given two edges, the test of whether they cross is exact, and the place that it gives is the whole
@@ -149,7 +152,7 @@ ring is only tested. A point that's right on an edge counts for just one side of
 
 **Only tested,** mostly against a slow model on crowded little grids, and on shapes of 100,000 corners.
 - Every valid shape or map gets cut, and so passes the final check. Every other is refused.
-- The rings that a refusal names really have that flaw, at the place that it gives.
+- The outlines or holes that a refusal names really have that flaw, at the place that it gives.
 - No two pieces of one polygon are left that could be merged.
 - A map's pieces have just the corners that touch their own polygon's area, and have each of those
   that they touch, apart from the straight ones with `--drop-straight`.
@@ -157,6 +160,8 @@ ring is only tested. A point that's right on an edge counts for just one side of
 - A shape that's cut without `--map` gets the same pieces with it.
 - The pieces and the shared edges are listed in order.
 - The JSON is read rightly, and the printed JSON and the drawing show the pieces, shared edges and
-  zones that were found, with each edge in its right style. The rules above stop short of that text.
-- Saving the drawing never replaces the file that's being read or printed to.
-- For long saws, fences and spirals, the time grows about as the corners do.
+  zones that were found, with each edge in its right style.
+- Saving the drawing doesn't replace the file that's being read or printed to, unless that file is
+  behind a pipe: `cat level.json | out/cutter --svg level.json` does replace it.
+- For long saws, fences and spirals whose teeth, posts and turns are regular, the time grows about as
+  the corners do. For very thin teeth or slots of uneven lengths it doesn't (see REVIEWS.md).
