@@ -1,11 +1,7 @@
 # Notes
 
 ## Open questions about the spec
-- With `--map --drop-straight`, should a straight corner stay where a neighbor's real corner is on
-  their border, as when a narrow road ends against a long wall? The ticket would leave it out, but
-  then the border wouldn't be whole edges of both, which breaks rule 9, and the road would lose its
-  shared edge and its zone. So it stays, and counts toward the limit. Leaving it out would need
-  shared edges that are only part of a piece's edge.
+None.
 
 ## Rules that must always hold
 1. No piece has a dent.
@@ -60,6 +56,8 @@ All of them hold with `--map` and `--drop-straight` too.
 - A shape that's cut without `--map` gets the same pieces and shared edges with it.
 
 ## Other rules with `--drop-straight`
+- With `--map`, a straight corner stays where a neighbor has a real corner on their border, and
+  counts toward the limit.
 - A corner that's left out of one polygon stays in another for which it's a real corner.
 - The pieces are those that I'd get by taking the straight corners out by hand, unless another
   polygon's tip touches an edge, which would then be split there.
