@@ -1,6 +1,6 @@
 // These tests run the real main on a simulated machine.
 import json { Json }
-import server/scenarios { CommandResult, read_file, run_command }
+import server/scenarios { CommandResult, read_file, run_command, write_file }
 import ./geometry { Edge, Point }
 import ./model
 import ./pieces { Piece, SharedEdge }
@@ -171,6 +171,46 @@ test "a drawing never replaces the input, and isn't made for bad input" with sce
     expect read_file("arrow.json") == arrow
     expect run_command("--svg out.svg", input: with_outline("")).exit_code == 1
     expect read_file("out.svg") is none
+  })
+}
+
+const not_a_drawing = "--svg names a file that's not a drawing"
+const wedge = `{"polygons": [{"outline": [[0, 0], [4, 0], [0, 3]]}]}`
+const slab = `{"polygons": [{"outline": [[0, 0], [5, 0], [5, 2], [0, 2]]}]}`
+
+fn wedge_pieces() -> CommandResult {
+  printed(6, [`{"polygon": 0, "area": 6, "corners": [[0, 0], [4, 0], [0, 3]]}`], [])
+}
+
+fn slab_pieces() -> CommandResult {
+  printed(10, [`{"polygon": 0, "area": 10, "corners": [[0, 0], [5, 0], [5, 2], [0, 2]]}`], [])
+}
+
+test "a drawing doesn't replace a level that's piped in" with scenarios {
+  with_tool(() => {
+    write_file("level.json", wedge)
+    expect run_command("--svg level.json", input: wedge) == refusal(2, not_a_drawing)
+    expect run_command("level.json --svg level.json") == refusal(2, "--svg names the input file")
+    expect run_command("level.json") == wedge_pieces()
+  })
+}
+
+test "another level is refused whatever its name, before the shape is read" with scenarios {
+  with_tool(() => {
+    write_file("broken.json", `{"polygons": [`)
+    write_file("other.svg", slab)
+    expect run_command("broken.json --svg other.svg") == refusal(2, not_a_drawing)
+    expect run_command("other.svg") == slab_pieces()
+  })
+}
+
+test "a drawing replaces an empty file, and then an earlier drawing" with scenarios {
+  with_tool(() => {
+    write_file("picture", "")
+    expect run_command("--svg picture", input: wedge) == wedge_pieces()
+    expect read_file("picture")?.contains("viewBox='0 0 840 640'") == true
+    expect run_command("--svg picture", input: slab) == slab_pieces()
+    expect read_file("picture")?.contains("viewBox='0 0 840 360'") == true
   })
 }
 
