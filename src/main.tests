@@ -1,6 +1,7 @@
 // These tests run the real main on a simulated machine.
+import file_details
 import json { Json }
-import server/scenarios { CommandResult, read_file, run_command, write_file }
+import server/scenarios { CommandResult, read_file, read_file_bytes, run_command, write_file }
 import ./geometry { Edge, Point }
 import ./model
 import ./pieces { Piece, SharedEdge }
@@ -211,6 +212,52 @@ test "a drawing replaces an empty file, and then an earlier drawing" with scenar
     expect read_file("picture")?.contains("viewBox='0 0 840 640'") == true
     expect run_command("--svg picture", input: slab) == slab_pieces()
     expect read_file("picture")?.contains("viewBox='0 0 840 360'") == true
+  })
+}
+
+type Near = Int where 0 <= it <= 4
+
+test "a file is replaced just when it's empty or begins as a drawing does" (
+  near: Near,
+  rest: List<u8>,
+) with scenarios {
+  contents = concat(["<svg"[..near], rest])
+  with_tool(() => {
+    write_file("out", contents)
+    outcome = run_command("arrow.json --svg out")
+    if contents.is_empty() or contents.starts_with("<svg") {
+      expect outcome == CommandResult { stdout: arrow_pieces }
+      expect read_file("out")?.count("<polygon") == 2
+    } else {
+      expect outcome == refusal(2, not_a_drawing) and read_file_bytes("out") == contents
+    }
+  })
+}
+
+test "a file that can't be read isn't replaced" with scenarios {
+  contents = each("", "<svg/>", wedge)
+  with_tool(() => {
+    write_file("out", contents)
+    scenarios.main_host().edit_disk(disk => {
+      with Fs, Disk, FileInfo, FileControl = edit disk {
+        file_details.chmod("out", 0o200) catch _ { panic("it exists") }
+      }
+    })
+
+    expect run_command("arrow.json --svg out") == refusal(2, not_a_drawing)
+    expect read_file("out") == contents
+  })
+}
+
+test "a level that's saved while the shape is being read isn't replaced" with scenarios {
+  with_tool(() => {
+    cutting = scenarios.start_command("--svg level.json")
+    expect cutting.wait_for_exit(1s) is none
+    write_file("level.json", wedge)
+    cutting.type_text(wedge)
+    cutting.close_input()
+    expect cutting.wait_for_exit(1s) == 2 and cutting.stdout() == ""
+    expect cutting.stderr().contains(not_a_drawing) and read_file("level.json") == wedge
   })
 }
 
