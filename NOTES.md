@@ -20,6 +20,7 @@ None.
     without `--drop-straight`.
 12. An input is refused with `--drop-straight` just when it's refused without it, and with the same
     message.
+13. Saving a drawing never replaces a file that holds something other than a drawing.
 
 All of them hold with `--map` and `--drop-straight` too.
 
@@ -38,8 +39,8 @@ All of them hold with `--map` and `--drop-straight` too.
 - A list of no polygons gives no pieces. An unknown field, or a number such as 1.0, is refused.
 - Two different rings that cross only at corners are refused as a stray hole or as an overlap.
 - Only one flaw is reported, and then nothing is printed or drawn.
-- `--svg` replaces an existing file, unless the shape is being read from it or the pieces are being
-  printed to it, even by `<` or `>`. A file at the far end of a pipe can't be seen, and is replaced.
+- The file that `--svg` names is checked before the shape is read, and again just before it's saved.
+  Being the input file is reported first, then being the output, and then not being a drawing.
 - The drawing is 800 pixels on its longer side, plus a margin. An edge with a piece on one side only
   is thick, a border between two polygons is dashed, and an edge inside a polygon is thin.
 

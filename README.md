@@ -36,9 +36,15 @@ with `--map`.
 Going along a shared edge from `from` to `to`, the first of its `pieces` is on the left. Both are
 numbered from 0. Areas are exact.
 
+**The drawing.** `--svg` replaces an existing file only if it's empty or its first four bytes are
+`<svg`. Any other, or one that can't be read, is refused as "not a drawing" and left untouched. So
+are the input file and the one that the pieces are printed to, each with its own message. Pipes,
+devices and standard streams are just written to. A file at the far end of a pipe looks like any
+other empty one, so `--svg out | cat > out` still loses the pieces.
+
 **Exit codes.** 1 means that the input was refused, with a message that says where and why. A
 crossing is given as the whole point nearest to it. 2 means a wrong option, or a file that couldn't
-be read or written.
+be read or written, or that `--svg` may not replace.
 
 **Speed.** 100,000 corners take a second or two, however the shape is turned. A million take about
 600 MB, and usually 10 to 20 s. The slowest that were tried, a starburst and a square grid of holes,
@@ -161,7 +167,7 @@ the usual meaning unless it crosses itself, and refusing one that does is only t
 - The pieces and the shared edges are listed in order.
 - The JSON is read rightly, and the printed JSON and the drawing show the pieces, shared edges and
   zones that were found, with each edge in its right style.
-- Saving the drawing doesn't replace the file that's being read or printed to, unless that file is
-  behind a pipe: `cat level.json | out/cutter --svg level.json` does replace it.
+- Saving the drawing replaces only an empty file or a drawing, and not one that's given as the input
+  or the output. What another program writes to it during the save itself can still be lost.
 - For long saws, fences and spirals whose teeth, posts and turns are regular, the time grows about as
   the corners do. For very thin teeth or slots of uneven lengths it doesn't (see REVIEWS.md).

@@ -2,7 +2,7 @@
 import cli
 import io
 import json
-import system
+import system { Disk }
 import ./cutter
 import ./document
 import ./drawing
@@ -28,14 +28,26 @@ Options is cli.Cli {
 table Clash | message: Str {
   input     | "--svg names the input file"
   output    | "--svg names the file that the pieces are printed to"
+  other     | "--svg names a file that's not a drawing"
 }
 
-// Saving the drawing replaces a file, which would lose the shape or the pieces if they're in it.
-// A pipe or a device is only written to.
+// False if the file can't be read, since it might hold anything.
+fn is_empty_or_drawing(file: Path) -> Bool {
+  opening = "<svg"
+  start = io.open(file).reader(max_bytes: opening.size).read_all() catch _ { return false }
+  start.is_empty() or start == opening.bytes
+}
+
+// True of a name such as /dev/stderr, even if that leads to a file, but not of the file's own name.
+fn is_stream(name: Path) -> Bool { Disk.open(:path(name), :to_stream, :default) is :ok(_) }
+
+// Saving the drawing replaces a file, which would lose the shape, the pieces or whatever else is in
+// it. A pipe, a device or a standard stream is only written to.
 fn refuse_clash(options: Options, svg: Path) {
   if io.stat(svg)?.kind != :file { return }
   if io.is_same_file(options.file?.path() else "/dev/stdin", svg) { fail Clash.input }
   if io.is_same_file("/dev/stdout", svg) { fail Clash.output }
+  if not is_empty_or_drawing(svg) and not is_stream(svg) { fail Clash.other }
 }
 
 fn run(options: Options) {
@@ -67,7 +79,11 @@ fn run(options: Options) {
   polygons = document.read_polygons(source)
   pieces = cutter.cut(polygons, options.max_corners, options.map, options.drop_straight)
   if options.svg is some(svg) {
-    io.save_or_print(svg.path(), add => add(drawing.draw(pieces, options.map)))
+    picture = drawing.draw(pieces, options.map)
+
+    // The file may have been filled since, as by `… | tee level.json | cutter --svg level.json`.
+    refuse_clash(options, svg.path())
+    io.save_or_print(svg.path(), add => add(picture))
   }
 
   io.write_stdout(document.result_json(pieces, options.map))

@@ -69,10 +69,9 @@ def main():
     # So is standard error, even if it leads to a file. By its own name, that file would be replaced.
     os.symlink("/dev/stderr", "to-stream")
     os.symlink("log", "to-log")
-    for svg in ["/dev/stderr", "/dev/fd/2", "to-stream"]:
+    for svg in ["/dev/stderr", "/dev/fd/2", "to-stream", "to-log"]:
         assert logged(svg) == (0, b"earlier\n" + drawing), svg
-    for svg in ["log", "to-log"]:
-        assert logged(svg) == (2, b"earlier\ncutter: --svg names a file that's not a drawing\n"), svg
+    assert logged("log") == (2, b"earlier\ncutter: --svg names a file that's not a drawing\n")
 
     os.mkfifo("pipe")
     with open(os.open("pipe", os.O_RDONLY | os.O_NONBLOCK), "rb") as pipe:
