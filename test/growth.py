@@ -61,18 +61,18 @@ def cpu_seconds():
     return usage.ru_utime + usage.ru_stime
 
 
-def seconds_to_cut(rings):
+def seconds_to_cut(rings, options=()):
     source = json.dumps({"polygons": [{"outline": rings[0], "holes": rings[1:]}]}).encode()
     start = cpu_seconds()
-    subprocess.run([os.environ["PROGRAM"]], input=source, stdout=subprocess.DEVNULL, check=True)
+    subprocess.run([os.environ["PROGRAM"], *options], input=source, stdout=subprocess.DEVNULL, check=True)
     return cpu_seconds() - start
 
 
-def growth(small, large):
+def growth(small, large, most=MOST_GROWTH, options=()):
     """A busy machine can slow one run, so a bad result is measured again."""
     for _ in range(3):
-        ratio = seconds_to_cut(large) / seconds_to_cut(small)
-        if ratio <= MOST_GROWTH:
+        ratio = seconds_to_cut(large, options) / seconds_to_cut(small, options)
+        if ratio <= most:
             break
     return ratio
 
