@@ -42,38 +42,45 @@ fn candidate_at(ring: [Point], corner: Int, neighbors: Neighbors) -> Candidate? 
   Candidate { cut_length: Edge { from: a, to: c }.length_squared(), corner, neighbors }
 }
 
+fn neighbors_in(ring: [Point], corner: Int) -> Neighbors {
+  Neighbors { before: (corner - 1).floor_mod(ring.size), after: (corner + 1) % ring.size }
+}
+
 // The ring has its inside on its left. It may pass through a point more than once, and run both
 // ways along a bridge, but it may not cross itself.
 pub fn triangulate(ring: [Point]) -> List<Triangle> {
-  require ring.size >= 3
-
-  var remaining: List<Neighbors?> = List.filled(ring.size, none)
-  var candidates = Heap<Candidate>()
-
   // If a triangle holds any corner then it holds one that doesn't turn left, so only those are
   // searched. A clipped corner is outside of what remains, so the list never has to change.
   var dents = List<Point>()
   for corner, point in ring {
-    neighbors = Neighbors {
-      before: (corner - 1).floor_mod(ring.size),
-      after: (corner + 1) % ring.size,
-    }
-
-    remaining[corner] = neighbors
-    match candidate_at(ring, corner, neighbors) {
-      some(candidate) => candidates.push(candidate, comes_first)
-      none => dents.push(point)
-    }
+    if candidate_at(ring, corner, neighbors_in(ring, corner)) is none { dents.push(point) }
   }
 
   dent_tree = PointTree(dents)
+  clip(ring, triangle => not triangle.is_blocked(dent_tree))
+}
+
+// `is_ear` is asked only about corners that turn left.
+pub fn clip(ring: [Point], is_ear: fn(Triangle) -> Bool) -> List<Triangle> {
+  require ring.size >= 3
+
+  var remaining: List<Neighbors?> = List.filled(ring.size, none)
+  var candidates = Heap<Candidate>()
+  for corner in 0..ring.size {
+    neighbors = neighbors_in(ring, corner)
+    remaining[corner] = neighbors
+    if candidate_at(ring, corner, neighbors) is some(candidate) {
+      candidates.push(candidate, comes_first)
+    }
+  }
+
   var triangles = List<Triangle>()
   while triangles.size < ring.size - 2 {
     Candidate { corner, neighbors, .. } =
       candidates.pop(comes_first) else panic("every ring has an ear")
     if remaining[corner] != neighbors { continue }
     triangle = triangle_at(ring, corner, neighbors)
-    if triangle.is_blocked(dent_tree) { continue }
+    if not is_ear(triangle) { continue }
 
     triangles.push(triangle)
     remaining[corner] = none

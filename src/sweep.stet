@@ -106,6 +106,9 @@ type Sweep {
 
   // This waits until the sweep ends, since a crossing that's found later explains more.
   nesting_flaw: Flaw? = none,
+
+  finds_ridges: Bool,
+  ridge_bridges: List<Edge> = [],
 }
 
 fn Sweep.ring_of(self, span: Span) -> RingName { @chains[span.chain].name }
@@ -222,6 +225,17 @@ fn bridge_from(point: Point, below: Span?) -> Edge? {
   if floor.is_floor { Edge { from: point, to: floor.latest } } else { none }
 }
 
+// Each stretch of the inside that reaches the corner from the left gets a bridge to its latest
+// corner, unless its floor or its ceiling joins the two already.
+fn Sweep.note_ridge_bridges(edit self, point: Point, below: Span?, arriving: [Span]) {
+  for at in 0..=arriving.size {
+    floor: Span? = if at == 0 { below } else { arriving[at - 1] }
+    bridge = bridge_from(point, floor) else continue
+    is_joined = arriving.get(at - 1)?.left == bridge.to or arriving.get(at)?.left == bridge.to
+    if not is_joined { @ridge_bridges.push(bridge) }
+  }
+}
+
 fn Sweep.note_facing(edit self, span: Span, point: Point) {
   edge = @whole_edge(span)
   @outside.facing.get_or_insert(edge, []).push(point)
@@ -258,6 +272,7 @@ fn Sweep.visit(edit self, point: Point, starting: [Span]) {
   for span in arriving { @parts[span.chain].push(span.edge_until(point)) }
 
   @note_outside(point, below, arriving, above)
+  if @finds_ridges { @note_ridge_bridges(point, below, arriving) }
 
   meeting = arriving + leaving
   for span in meeting { _ = @touching.union(meeting[0].chain, span.chain) }
@@ -271,13 +286,13 @@ fn Sweep.visit(edit self, point: Point, starting: [Span]) {
 
 // Fails if edges cross, or run along each other where they mayn't. A flaw in how they nest may just
 // be noted.
-fn sweep_across(take chains: List<Chain>, contact: Contact) -> Sweep {
+fn sweep_across(take chains: List<Chain>, contact: Contact, finds_ridges: Bool = false) -> Sweep {
   spans = spans_of(chains)
   var corners = chains.flat_map(chain => chain.edges.map(edge => edge.from)).sorted()
   corners.dedup()
 
   parts = List.filled(chains.size, List<Edge>())
-  var sweep = Sweep { contact, chains, parts }, next = 0
+  var sweep = Sweep { contact, chains, parts, finds_ridges }, next = 0
   for corner in corners {
     first = next
     while next < spans.size and spans[next].left == corner { next += 1 }
@@ -362,4 +377,15 @@ pub fn region_within(edges: [Edge]) -> Region {
   }
 
   alone.regions[0]
+}
+
+// The same, with enough bridges to cut the inside into ridges (see src/ridges.stet). The edges meet
+// only at their ends.
+pub fn ridges_within(take edges: List<Edge>) -> Region {
+  chain = Chain { name: RingName { polygon: 0, hole: none }, edges }
+  sweep = sweep_across([chain], :between_polygons, finds_ridges: true) catch _ {
+    panic("a boundary that was surveyed has no flaw")
+  }
+
+  Region { edges, bridges: sweep.ridge_bridges }
 }

@@ -1,0 +1,32 @@
+// Cuts an area into triangles with no search for ears, so its shape hardly affects the time.
+//
+// A sweep bridges it into ridges. A ridge is a ring that runs from its leftmost corner to its
+// rightmost in a single edge, and back without ever turning around, or the same upside down.
+// Nothing can block a triangle between those two corners, so each that turns left is an ear.
+import ./ears { Triangle }
+import ./geometry { Bounds, Edge, Point }
+import ./loops
+import ./sweep
+
+fn triangulate_from_left(take edges: List<Edge>) -> List<Triangle> {
+  loops.loops_of(sweep.ridges_within(edges)).flat_map(ridge => {
+    ears.clip(ridge, triangle => (triangle.a < triangle.b) == (triangle.b < triangle.c))
+  })
+}
+
+fn turned_right(point: Point) -> Point { Point { x: point.y, y: -point.x } }
+fn turned_left(point: Point) -> Point { Point { x: -point.y, y: point.x } }
+
+// The edges have the area on their left, and meet only at their ends.
+pub fn triangulate(edges: [Edge]) -> List<Triangle> {
+  bounds = Bounds.around(edges.map(edge => edge.from)) else return []
+  if bounds.width() >= bounds.height() { return triangulate_from_left(edges) }
+
+  // Bridges run across the sweep, and long ones take many flips to undo.
+  lying = edges.map(edge => Edge { from: turned_right(edge.from), to: turned_right(edge.to) })
+  triangulate_from_left(lying).map(triangle => Triangle {
+    a: turned_left(triangle.a),
+    b: turned_left(triangle.b),
+    c: turned_left(triangle.c),
+  })
+}
