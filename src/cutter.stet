@@ -1,13 +1,14 @@
 // Takes polygons through each stage: sweep, straighten, bridge, clip, flip, merge and check.
 import ./check
 import ./coverage
-import ./ears
-import ./geometry { ring_edges }
+import ./ears { Triangle }
+import ./geometry { Edge, ring_edges }
 import ./loops
 import ./merge { CornerLimit }
 import ./mesh { Mesh }
 import ./pieces { Piece, has_edge, pieces_from }
 import ./polygons { Flaw, Polygon }
+import ./ridges
 import ./rules {
   covers, depth, has_no_dent, is_original, is_walled, match_if_they_touch, polygon_area, ring_area,
 }
@@ -19,12 +20,30 @@ fn survey_of(polygons: [Polygon], is_map: Bool) -> Survey {
   if is_map { sweep.survey_map(polygons) } else { sweep.survey(polygons) }
 }
 
-fn pieces_of(regions: [Region], limit: CornerLimit) -> List<Piece> {
+// Clipping the shortest ears first follows curves and long walls best, and leaves least to flip.
+// Once the search for them gets slow, ridges take over.
+fn mesh_of(region: Region, patience: Int) -> Mesh {
+  var triangles = List<Triangle>(), rest = List<Edge>()
+  for ring in loops.loops_of(region) {
+    clipped = ears.triangulate(ring, patience)
+    triangles.append(take clipped.triangles)
+    rest.append(take clipped.rest)
+  }
+
+  triangles.append(ridges.triangulate(rest))
+  var mesh = Mesh(triangles)
+  mesh.shorten_diagonals()
+  mesh
+}
+
+fn pieces_of(
+  regions: [Region],
+  limit: CornerLimit,
+  patience: Int = ears.usual_patience,
+) -> List<Piece> {
   var pieces = List<Piece>()
   for polygon, region in regions {
-    var mesh = Mesh(loops.loops_of(region).flat_map(ring => ears.triangulate(ring)))
-    mesh.shorten_diagonals()
-    for corners in take merge.into_convex_pieces(mesh, limit) {
+    for corners in take merge.into_convex_pieces(mesh_of(region, patience), limit) {
       pieces.push(Piece { corners, polygon })
     }
   }

@@ -288,3 +288,15 @@ test "holes may carve a board up among polygons" (seed: u64, limit: SmallLimit) 
   set_time_limit(120s)
   expect compare_map_with_model(patchwork(seed, 5), limit) is not none
 }
+
+// Only a large shape runs out of the usual patience, so this cuts small ones with next to none.
+test "the pieces follow every rule when the search for ears is given up" (
+  seed: u64,
+  limit: SmallLimit,
+) {
+  set_time_limit(120s)
+  polygons = if each(false, true) { chessboard(seed) } else { patchwork(seed, 5) }
+  pieces = pieces_of(sweep.survey_map(polygons).regions, limit, patience: each(0, 3, 5))
+  model.expect_right_pieces(polygons, limit, pieces)
+  model.expect_right_neighbors(pieces, limit, shared_edges(pieces, is_map: true))
+}

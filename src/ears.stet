@@ -17,9 +17,25 @@ fn Triangle.is_blocked_by(self, point: Point) -> Bool {
     and turn(@c, @a, point) >= 0
 }
 
-fn Triangle.is_blocked(self, dents: PointTree) -> Bool {
-  dents.any(frame => frame.may_meet(@a, @b, @c), dent => @is_blocked_by(dent))
+// How many of the tree's frames one search may look at. A tree of 2,048 dents has fewer than this.
+pub const usual_patience = 256
+
+// Returns none if it would take too long to tell, as it may for a long sliver among many dents.
+fn Triangle.is_ear(self, dents: PointTree, patience: Int) -> Bool? {
+  var looks = 0
+  is_blocked = dents.any(
+    frame => {
+      looks += 1
+      looks <= patience and frame.may_meet(@a, @b, @c)
+    },
+    dent => @is_blocked_by(dent),
+  )
+
+  if looks > patience { none } else { not is_blocked }
 }
+
+// `rest` has the edges of the ring that's left if the clipping was given up, and else none.
+pub data Clipped { triangles: List<Triangle>, rest: List<Edge> = [] }
 
 // A corner's neighbors among the corners that remain, as positions in the ring.
 data Neighbors { before: Int, after: Int }
@@ -48,7 +64,7 @@ fn neighbors_in(ring: [Point], corner: Int) -> Neighbors {
 
 // The ring has its inside on its left. It may pass through a point more than once, and run both
 // ways along a bridge, but it may not cross itself.
-pub fn triangulate(ring: [Point]) -> List<Triangle> {
+pub fn triangulate(ring: [Point], patience: Int = usual_patience) -> Clipped {
   // If a triangle holds any corner then it holds one that doesn't turn left, so only those are
   // searched. A clipped corner is outside of what remains, so the list never has to change.
   var dents = List<Point>()
@@ -57,11 +73,22 @@ pub fn triangulate(ring: [Point]) -> List<Triangle> {
   }
 
   dent_tree = PointTree(dents)
-  clip(ring, triangle => not triangle.is_blocked(dent_tree))
+  clip(ring, triangle => triangle.is_ear(dent_tree, patience))
 }
 
-// `is_ear` is asked only about corners that turn left.
-pub fn clip(ring: [Point], is_ear: fn(Triangle) -> Bool) -> List<Triangle> {
+fn edges_left(ring: [Point], remaining: [Neighbors?]) -> List<Edge> {
+  var edges = List<Edge>()
+  for corner, around in remaining {
+    if around is some(neighbors) {
+      edges.push(Edge { from: ring[corner], to: ring[neighbors.after] })
+    }
+  }
+
+  edges
+}
+
+// `is_ear` is asked only about corners that turn left, and gives up by returning none.
+pub fn clip(ring: [Point], is_ear: fn(Triangle) -> Bool?) -> Clipped {
   require ring.size >= 3
 
   var remaining: List<Neighbors?> = List.filled(ring.size, none)
@@ -80,7 +107,8 @@ pub fn clip(ring: [Point], is_ear: fn(Triangle) -> Bool) -> List<Triangle> {
       candidates.pop(comes_first) else panic("every ring has an ear")
     if remaining[corner] != neighbors { continue }
     triangle = triangle_at(ring, corner, neighbors)
-    if not is_ear(triangle) { continue }
+    can_clip = is_ear(triangle) else return Clipped { triangles, rest: edges_left(ring, remaining) }
+    if not can_clip { continue }
 
     triangles.push(triangle)
     remaining[corner] = none
@@ -98,5 +126,5 @@ pub fn clip(ring: [Point], is_ear: fn(Triangle) -> Bool) -> List<Triangle> {
     }
   }
 
-  triangles
+  Clipped { triangles }
 }

@@ -2,14 +2,14 @@ import ./geometry { double_area, edges_of }
 import ./shapes { point, ring }
 
 fn expect_full_cover(corners: [Point]) {
-  areas = triangulate(corners).map(triangle => turn(triangle.a, triangle.b, triangle.c))
+  areas = triangulate(corners).triangles.map(triangle => turn(triangle.a, triangle.b, triangle.c))
   expect areas.size == corners.size - 2
   expect areas.all(area => area > 0)
   expect areas.sum() == double_area(edges_of(corners))
 }
 
 test "an arrowhead is cut through its dent" {
-  expect triangulate(ring("0,0 4,1 8,0 4,9")) == [
+  expect triangulate(ring("0,0 4,1 8,0 4,9")).triangles == [
     Triangle { a: point(4, 9), b: point(0, 0), c: point(4, 1) },
     Triangle { a: point(8, 0), b: point(4, 9), c: point(4, 1) },
   ]
@@ -30,4 +30,10 @@ test "no triangle is flat, wherever the ring starts" {
 
 test "a ring may run both ways along a bridge" {
   expect_full_cover(ring("0,0 3,0 3,3 0,3 0,0 1,1 1,2 2,2 2,1 1,1"))
+}
+
+test "a search that takes too long leaves the rest of the ring" {
+  corners = ring("0,0 4,1 8,0 4,9")
+  expect triangulate(corners, patience: 0) == Clipped { triangles: [], rest: edges_of(corners) }
+  expect triangulate(corners, patience: 1).rest == []
 }

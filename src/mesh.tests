@@ -5,7 +5,7 @@ import ./sweep
 
 fn shortened(text: Str) -> Mesh {
   [ring] = loops.loops_of(sweep.survey(shape(text)).regions[0]) else panic("there's one loop")
-  var mesh = Mesh(ears.triangulate(ring))
+  var mesh = Mesh(ears.triangulate(ring).triangles)
   mesh.shorten_diagonals()
   mesh
 }

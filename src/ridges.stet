@@ -10,16 +10,19 @@ import ./sweep
 
 fn triangulate_from_left(take edges: List<Edge>) -> List<Triangle> {
   loops.loops_of(sweep.ridges_within(edges)).flat_map(ridge => {
-    ears.clip(ridge, triangle => (triangle.a < triangle.b) == (triangle.b < triangle.c))
+    ears.clip(ridge, triangle => (triangle.a < triangle.b) == (triangle.b < triangle.c)).triangles
   })
 }
 
 fn turned_right(point: Point) -> Point { Point { x: point.y, y: -point.x } }
 fn turned_left(point: Point) -> Point { Point { x: -point.y, y: point.x } }
 
-// The edges have the area on their left, and meet only at their ends.
-pub fn triangulate(edges: [Edge]) -> List<Triangle> {
-  bounds = Bounds.around(edges.map(edge => edge.from)) else return []
+// The edges have the area on their left, and meet only at their ends. A bridge that's among them
+// both ways is dropped, since it may be a long one.
+pub fn triangulate(given: [Edge]) -> List<Triangle> {
+  bounds = Bounds.around(given.map(edge => edge.from)) else return []
+  all = Set.of(given)
+  edges = given.filter(edge => not all.has(edge.reversed()))
   if bounds.width() >= bounds.height() { return triangulate_from_left(edges) }
 
   // Bridges run across the sweep, and long ones take many flips to undo.

@@ -5,8 +5,7 @@ import ./polygons { Polygon }
 import ./shapes { point, ring, shape }
 
 // Triangles that aren't flat or flipped tile the area if their sides cancel, apart from its edges.
-fn expect_tiling(edges: [Edge]) {
-  triangles = triangulate(edges)
+fn expect_tiling(edges: [Edge], triangles: [Triangle]) {
   expect triangles.all(triangle => turn(triangle.a, triangle.b, triangle.c) > 0)
   sides = triangles.flat_map(triangle => edges_of([triangle.a, triangle.b, triangle.c]))
   expect pair_off(sides + edges.map(edge => edge.reversed()))
@@ -28,11 +27,33 @@ test "straight corners, holes and rings that touch are tiled, lying down or upri
     )
   )
   edges = sweep.survey(polygons).regions[0].edges
-  expect_tiling(edges)
-  expect_tiling(edges.map(edge => Edge { from: turned_left(edge.from), to: turned_left(edge.to) }))
+  upright = edges.map(edge => Edge { from: turned_left(edge.from), to: turned_left(edge.to) })
+  expect_tiling(edges, triangulate(edges))
+  expect_tiling(upright, triangulate(upright))
 }
 
-test "a board is tiled whatever holes it has" (seed: u64) {
+// Clips each loop's ears up to a random one, and leaves the rest to ridges.
+fn after_some_ears(region: sweep.Region, edit rng: random.Rng) -> List<Triangle> {
+  var triangles = List<Triangle>(), rest = List<Edge>()
+  for corners in loops.loops_of(region) {
+    chosen = ears.triangulate(corners).triangles[..rng.below(corners.size - 2)]
+    var count = 0
+    clipped = ears.clip(corners, triangle => {
+      wanted = try chosen.get(count)
+      if triangle == wanted { count += 1 }
+      triangle == wanted
+    })
+
+    triangles.extend(clipped.triangles)
+    rest.extend(clipped.rest)
+  }
+
+  triangles + triangulate(rest)
+}
+
+test "a board is tiled whatever holes it has, and however many ears were clipped first" (
+  seed: u64,
+) {
   var rng = random.new(seed), board = Polygon { outline: ring("0,0 8,0 8,8 0,8") }
   for _ in 0..100 {
     (x, y) = (rng.below(6), rng.below(6))
@@ -42,6 +63,8 @@ test "a board is tiled whatever holes it has" (seed: u64) {
       continue
     }
 
-    expect_tiling(survey.regions[0].edges)
+    region = survey.regions[0]
+    expect_tiling(region.edges, triangulate(region.edges))
+    expect_tiling(region.edges, after_some_ears(region, edit rng))
   }
 }
