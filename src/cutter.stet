@@ -32,7 +32,9 @@ fn mesh_of(region: Region, patience: Int) -> Mesh {
 
   triangles.append(ridges.triangulate(rest))
   var mesh = Mesh(triangles)
-  mesh.shorten_diagonals()
+
+  // Rounder triangles merge into fewer pieces, which makes up for the ears that weren't clipped.
+  mesh.flip_diagonals(if rest.is_empty() { :shorter } else { :rounder })
   mesh
 }
 

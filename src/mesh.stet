@@ -38,11 +38,39 @@ fn Mesh.put(edit self, at: Int, side: Side) {
   if side.twin is some(twin) { @sides[twin].twin = at }
 }
 
-// True if the two triangles could be divided by their other diagonal, and that one is shorter.
-fn Mesh.should_flip(self, side: Int, twin: Int) -> Bool {
+// What makes one diagonal better than the other. `rounder` is Delaunay's rule.
+pub type Aim = shorter | rounder
+
+// Positive if the corner sees the edge at an acute angle, and negative at an obtuse one.
+fn dot(edge: Edge, corner: Point) -> i128 {
+  Edge { from, to } = edge
+  i128(from.x - corner.x) * (to.x - corner.x) + i128(from.y - corner.y) * (to.y - corner.y)
+}
+
+// Rounding mustn't break a tie, or four corners on a circle could be flipped back and forth.
+const tolerance = 1e-14
+
+// True if the two angles that face the current diagonal add up to more than 180 degrees, so that
+// the sine of their sum is negative. The other diagonal runs from its right to its left.
+fn is_rounder(other: Edge, current: Edge) -> Bool {
+  (left, right) = (dot(current, other.to), dot(current, other.from))
+  if left >= 0 and right >= 0 { return false }
+
+  first = F64(left) * F64(turn(current.to, current.from, other.from))
+  second = F64(right) * F64(turn(current.from, current.to, other.to))
+  first + second < -tolerance * first.abs()
+}
+
+// True if the two triangles could be divided by their other diagonal, and that one is better.
+fn Mesh.should_flip(self, side: Int, twin: Int, aim: Aim) -> Bool {
   current = @edge(side)
   other = Edge { from: @sides[side_before(twin)].from, to: @sides[side_before(side)].from }
-  other.length_squared() < current.length_squared()
+  is_better = match aim {
+    :shorter => other.length_squared() < current.length_squared()
+    :rounder => is_rounder(other, current)
+  }
+
+  is_better
     and turn(other.from, other.to, current.from) > 0
     and turn(other.from, other.to, current.to) < 0
 }
@@ -63,7 +91,7 @@ const flips_per_side = 20
 
 // A long bridge leaves slivers on both sides, which would become many thin pieces. Diagonals wait
 // their turn, so that one hard spot can't use up the flips that the rest need.
-pub fn Mesh.shorten_diagonals(edit self) {
+pub fn Mesh.flip_diagonals(edit self, aim: Aim) {
   var pending = Deque<Int>(), is_pending = List.filled(@sides.size, true)
   for side in 0..@sides.size { pending.push_back(side) }
 
@@ -71,7 +99,7 @@ pub fn Mesh.shorten_diagonals(edit self) {
   while flips_left > 0 and pending.pop_front() is some(side) {
     is_pending[side] = false
     twin = @sides[side].twin else continue
-    if not @should_flip(side, twin) { continue }
+    if not @should_flip(side, twin, aim) { continue }
 
     flips_left -= 1
     for changed in @flip(side, twin) {
