@@ -17,22 +17,23 @@ fn Triangle.is_blocked_by(self, point: Point) -> Bool {
     and turn(@c, @a, point) >= 0
 }
 
-// How many of the tree's frames one search may look at. A tree of 2,048 dents has fewer than this.
-pub const usual_patience = 256
-
-// Returns none if it would take too long to tell, as it may for a long sliver among many dents.
-fn Triangle.is_ear(self, dents: PointTree, patience: Int) -> Bool? {
+// Returns whether it's blocked, and how many of the tree's frames were looked at to find out.
+fn Triangle.search(self, dents: PointTree) -> (Bool, Int) {
   var looks = 0
   is_blocked = dents.any(
     frame => {
       looks += 1
-      looks <= patience and frame.may_meet(@a, @b, @c)
+      frame.may_meet(@a, @b, @c)
     },
     dent => @is_blocked_by(dent),
   )
 
-  if looks > patience { none } else { not is_blocked }
+  (is_blocked, looks)
 }
+
+// How many looks a search gets for free. Ordinary ears need fewer, and a tree of 512 dents doesn't
+// have that many frames. A long sliver among scattered dents can need thousands.
+pub const usual_patience = 64
 
 // `rest` has the edges of the ring that's left if the clipping was given up, and else none.
 pub data Clipped { triangles: List<Triangle>, rest: List<Edge> = [] }
@@ -73,7 +74,14 @@ pub fn triangulate(ring: [Point], patience: Int = usual_patience) -> Clipped {
   }
 
   dent_tree = PointTree(dents)
-  clip(ring, triangle => triangle.is_ear(dent_tree, patience))
+
+  // A few long searches are harmless, so they draw on a reserve. It gives up when that runs out.
+  var reserve = ring.size * patience / 16
+  clip(ring, triangle => {
+    (is_blocked, looks) = triangle.search(dent_tree)
+    reserve -= max(looks - patience, 0)
+    if reserve < 0 { none } else { not is_blocked }
+  })
 }
 
 fn edges_left(ring: [Point], remaining: [Neighbors?]) -> List<Edge> {

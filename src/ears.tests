@@ -1,3 +1,4 @@
+import random
 import ./geometry { double_area, edges_of }
 import ./shapes { point, ring }
 
@@ -36,4 +37,13 @@ test "a search that takes too long leaves the rest of the ring" {
   corners = ring("0,0 4,1 8,0 4,9")
   expect triangulate(corners, patience: 0) == Clipped { triangles: [], rest: edges_of(corners) }
   expect triangulate(corners, patience: 1).rest == []
+}
+
+test "long slivers among many dents use up the usual patience, and a regular saw doesn't" {
+  var rng = random.new(1)
+  base = [point(0, 0), point(20_000, 0)][..]
+  noisy = List.filled_by(20_001, at => point(20_000 - at, rng.between(1, 1_000_000_000)))
+  regular = List.filled_by(20_001, at => point(20_000 - at, 5 + at % 2))
+  expect not triangulate(base + noisy).rest.is_empty()
+  expect triangulate(base + regular).rest.is_empty()
 }
