@@ -21,6 +21,9 @@ None.
 12. An input is refused with `--drop-straight` just when it's refused without it, and with the same
     message.
 13. Saving a drawing never replaces a file that holds something other than a drawing.
+14. A drawing of any size shows every piece, and each edge once, in its right style.
+15. Tall levels and thin, uneven shapes take time that grows about as their corners do, however
+    they're turned.
 
 All of them hold with `--map` and `--drop-straight` too.
 

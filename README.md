@@ -42,6 +42,11 @@ are the input file and the one that the pieces are printed to, each with its own
 devices and standard streams are just written to. A file at the far end of a pipe looks like any
 other empty one, so `--svg out | cat > out` still loses the pieces.
 
+No piece or path in a drawing takes more than 100,000 bytes, unless a single piece has so many
+corners that it needs more. In librsvg 2.54, drawings of levels with up to a million corners (424,000
+pieces) were seen to open. That viewer allows a million elements, and each piece takes two, so it
+refused one of 507,000 pieces. No browser was tried.
+
 **Exit codes.** 1 means that the input was refused, with a message that says where and why. A
 crossing is given as the whole point nearest to it. 2 means a wrong option, or a file that couldn't
 be read or written, or that `--svg` may not replace.
@@ -166,7 +171,7 @@ the usual meaning unless it crosses itself, and refusing one that does is only t
 - A shape that's cut without `--map` gets the same pieces with it.
 - The pieces and the shared edges are listed in order.
 - The JSON is read rightly, and the printed JSON and the drawing show the pieces, shared edges and
-  zones that were found, with each edge in its right style.
+  zones that were found, with each edge once and in its right style, and no path that's too long.
 - Saving the drawing replaces only an empty file or a drawing, and not one that's given as the input
   or the output. What another program writes to it during the save itself can still be lost.
 - For long saws, fences and spirals whose teeth, posts and turns are regular, the time grows about as

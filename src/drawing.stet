@@ -25,8 +25,18 @@ fn View.place(self, point: Point) -> Text {
   "{x.to_fixed(2)},{y.to_fixed(2)}"
 }
 
-fn View.path(self, edges: [Edge]) -> Text {
-  edges.map(edge => "M{@place(edge.from)}L{@place(edge.to)}").join("")
+// librsvg refuses a large drawing whose elements are much longer than this.
+const max_element_bytes = 100_000
+
+// An edge takes 28 bytes at most, so this many leave plenty of room for a style.
+const edges_per_part = 3000
+
+// Returns one path for all of the edges, or several if that one would be too long.
+fn View.paths(self, edges: [Edge], styled: fn(Str) -> Html) -> List<Html> {
+  lines = edges.map(edge => "M{@place(edge.from)}L{@place(edge.to)}")
+  size = styled("").text().trim().size + lines.sum(line => line.size)
+  if size <= max_element_bytes { return [styled(lines.join(""))] }
+  lines.chunks(edges_per_part).map(part => styled(part.join("")))
 }
 
 // Returns a position in `colors` for each piece, taking them in turn but passing over any that an
@@ -48,8 +58,10 @@ fn choose_colors(piece_count: Size, shared: [SharedEdge]) -> List<Int> {
 fn View.dashed(self, borders: [Edge], line: F64) -> List<Html> {
   if borders.is_empty() { return [] }
   dashes = "{(7.0 * line).to_fixed(3)} {(5.0 * line).to_fixed(3)}"
-  path: Html = "<path d='{@path(borders)}' stroke='#a3122a' stroke-width='{(2.0 * line).to_fixed(3)}' stroke-dasharray='{dashes}' stroke-linecap='butt'/>\n"
-  [path]
+  @paths(
+    borders,
+    lines => "<path d='{lines}' stroke='#a3122a' stroke-width='{(2.0 * line).to_fixed(3)}' stroke-dasharray='{dashes}' stroke-linecap='butt'/>\n",
+  )
 }
 
 // An edge with a piece on one side only is thick, a border between two polygons is dashed, and an
@@ -81,13 +93,19 @@ pub fn draw(pieces: [Piece], is_map: Bool = false) -> Text {
 
   // With many pieces, lines of the usual width would hide them.
   line = min(1.0, 30.0 / F64(pieces.size + 1).sqrt())
+  thin = view.paths(
+    cuts,
+    lines => "<path d='{lines}' stroke='#5c6470' stroke-width='{line.to_fixed(3)}'/>\n",
+  )
+  thick = view.paths(
+    boundary,
+    lines => "<path d='{lines}' stroke='#1d232b' stroke-width='{(2.5 * line).to_fixed(3)}'/>\n",
+  )
   picture: Html = """
     <svg xmlns='http://www.w3.org/2000/svg' width='{width}' height='{height}' viewBox='0 0 {width} {height}'>
     <rect width='{width}' height='{height}' fill='#ffffff'/>
     {shapes}<g fill='none' stroke-linecap='round'>
-    <path d='{view.path(cuts)}' stroke='#5c6470' stroke-width='{line.to_fixed(3)}'/>
-    {view.dashed(borders, line)}<path d='{view.path(boundary)}' stroke='#1d232b' stroke-width='{(2.5 * line).to_fixed(3)}'/>
-    </g>
+    {thin}{view.dashed(borders, line)}{thick}</g>
     </svg>
 
     """

@@ -40,3 +40,13 @@ test "a border is drawn once, and nothing else is dashed" {
 test "nothing is drawn where a hole runs along its outline" {
   expect map_paths("0,0 4,0 4,4 0,4 / 0,0 4,0 0,4") == map_paths("4,0 4,4 0,4")
 }
+
+test "a path is split just when it would be longer than 100,000 bytes" {
+  corner = Point { x: 1, y: 0 }
+  view = View { bounds: Bounds { low: origin, high: Point { x: 1, y: 1 } } }
+  edges = List.filled(3500, Edge { from: corner, to: corner })
+  for (padding, sizes) in [(1982, [100_000]), (1983, [86_001, 16_001])] {
+    paths = view.paths(edges, lines => "<path d='{lines}' id='{"x".repeat(padding)}'/>\n")
+    expect paths.map(path => path.text().trim().size) == sizes[..]
+  }
+}
