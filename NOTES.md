@@ -44,6 +44,7 @@ All of them hold with `--map` and `--drop-straight` too.
 - Only one flaw is reported, and then nothing is printed or drawn.
 - The file that `--svg` names is checked before the shape is read, and again just before it's saved.
   Being the input file is reported first, then being the output, and then not being a drawing.
+- A large polygon may be cut differently, and into more or fewer pieces, once it's turned.
 - The drawing is 800 pixels on its longer side, plus a margin. An edge with a piece on one side only
   is thick, a border between two polygons is dashed, and an edge inside a polygon is thin.
 

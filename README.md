@@ -1,9 +1,10 @@
 # Convex Piece Cutter
 
 Cuts polygons with holes into a short list of convex pieces, using only the original corners, for
-physics and navigation code. It bridges each hole to the outside, clips off triangles, flips long
-diagonals to short ones, and then removes diagonals wherever the joined piece stays convex and within
+physics and navigation code. It bridges each hole to the outside, clips off triangles, flips poor
+diagonals to better ones, and then removes diagonals wherever the joined piece stays convex and within
 a corner limit. No two pieces of one polygon could be merged further, but a shorter list may exist.
+Where triangles are slow to find, it first divides what's left into parts that need no search.
 
 ## Running it
 
@@ -51,10 +52,21 @@ refused one of 507,000 pieces. No browser was tried.
 crossing is given as the whole point nearest to it. 2 means a wrong option, or a file that couldn't
 be read or written, or that `--svg` may not replace.
 
-**Speed.** 100,000 corners take a second or two, however the shape is turned. A million take about
-600 MB, and usually 10 to 20 s. The slowest that were tried, a starburst and a square grid of holes,
-took 40 s and 70 s for a million. A map is about as fast: 25,000 square tiles take under a second.
-With `--drop-straight`, a million corners that are nearly all straight take a few seconds.
+**Speed.** 100,000 corners take up to a second and a half, however the shape is turned, and four
+times the corners take four to six times as long. These were measured on one machine:
+
+| Corners | 100,000 | 400,000 | A million |
+|-|-|-|-|
+| A level 1,000 times as tall as it's wide, with scattered holes | 1.2 s | 5.4 s | 17 s |
+| The same on its side | 0.9 s | 5.1 s | 15 s |
+| Thin slots with random ends | 1.1 s | 5.0 s | 15 s |
+| The area under a graph of random heights | 0.6 s | 3.5 s | 10 s |
+
+A million corners take up to 650 MB. Of some 40 kinds of shape, none was far slower than these. The
+slowest was a square level crowded with holes, at 26 s for a million. From about 400,000 corners, a
+shape that's all long, smooth walls, such as one huge traced room, may take twice as long per corner
+as a smaller one. A map is about as fast: 25,000 square tiles take under a second. With
+`--drop-straight`, a million corners that are nearly all straight take a few seconds.
 
 ## Maps
 
@@ -174,5 +186,5 @@ the usual meaning unless it crosses itself, and refusing one that does is only t
   zones that were found, with each edge once and in its right style, and no path that's too long.
 - Saving the drawing replaces only an empty file or a drawing, and not one that's given as the input
   or the output. What another program writes to it during the save itself can still be lost.
-- For long saws, fences and spirals whose teeth, posts and turns are regular, the time grows about as
-  the corners do. For very thin teeth or slots of uneven lengths it doesn't (see REVIEWS.md).
+- The time grows about as the corners do, for long saws, fences and spirals, and for tall levels,
+  uneven slots and noisy graphs, whether they're turned, mirrored or slanted.

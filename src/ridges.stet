@@ -2,7 +2,7 @@
 //
 // A sweep bridges it into ridges. A ridge is a ring that runs from its leftmost corner to its
 // rightmost in a single edge, and back without ever turning around, or the same upside down.
-// Nothing can block a triangle between those two corners, so each that turns left is an ear.
+// Apart from those two, each of its corners that turns left is an ear.
 import ./ears { Triangle }
 import ./geometry { Bounds, Edge, Point }
 import ./loops

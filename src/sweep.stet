@@ -382,6 +382,7 @@ pub fn region_within(edges: [Edge]) -> Region {
 // The same, with enough bridges to cut the inside into ridges (see src/ridges.stet). The edges meet
 // only at their ends.
 pub fn ridges_within(take edges: List<Edge>) -> Region {
+  // They needn't be in order, since that only matters for finding a ring that crosses itself.
   chain = Chain { name: RingName { polygon: 0, hole: none }, edges }
   sweep = sweep_across([chain], :between_polygons, finds_ridges: true) catch _ {
     panic("a boundary that was surveyed has no flaw")
