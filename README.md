@@ -52,7 +52,7 @@ refused one of 507,000 pieces. No browser was tried.
 crossing is given as the whole point nearest to it. 2 means a wrong option, or a file that couldn't
 be read or written, or that `--svg` may not replace.
 
-**Speed.** 100,000 corners take up to a second and a half, however the shape is turned, and four
+**Speed.** 100,000 corners take a second or two at most, however the shape is turned, and four
 times the corners take four to six times as long. These were measured on one machine:
 
 | Corners | 100,000 | 400,000 | A million |
@@ -62,7 +62,7 @@ times the corners take four to six times as long. These were measured on one mac
 | Thin slots with random ends | 1.1 s | 5.0 s | 15 s |
 | The area under a graph of random heights | 0.6 s | 3.5 s | 10 s |
 
-A million corners take up to 650 MB. Of some 40 kinds of shape, none was far slower than these. The
+A million corners take up to 650 MB. Of 38 shapes that were tried, none was far slower than these. The
 slowest was a square level crowded with holes, at 26 s for a million. From about 400,000 corners, a
 shape that's all long, smooth walls, such as one huge traced room, may take twice as long per corner
 as a smaller one. A map is about as fast: 25,000 square tiles take under a second. With
