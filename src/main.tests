@@ -47,6 +47,57 @@ test "reads a file or standard input" with scenarios {
   })
 }
 
+test "a picture frame is four pieces, each beside two others" with scenarios {
+  with_tool(() => {
+    write_file("frame.json", as_input(shape("0,0 9,0 9,9 0,9 / 3,3 6,3 6,6 3,6")))
+    expect run_command("frame.json") == printed(
+      72,
+      [
+        `{"polygon": 0, "area": 18, "corners": [[0, 0], [3, 3], [3, 6], [0, 9]]}`,
+        `{"polygon": 0, "area": 18, "corners": [[0, 0], [9, 0], [6, 3], [3, 3]]}`,
+        `{"polygon": 0, "area": 18, "corners": [[0, 9], [3, 6], [6, 6], [9, 9]]}`,
+        `{"polygon": 0, "area": 18, "corners": [[6, 3], [9, 0], [9, 9], [6, 6]]}`,
+      ],
+      [
+        `{"pieces": [0, 1], "from": [0, 0], "to": [3, 3]}`,
+        `{"pieces": [0, 2], "from": [3, 6], "to": [0, 9]}`,
+        `{"pieces": [1, 3], "from": [9, 0], "to": [6, 3]}`,
+        `{"pieces": [2, 3], "from": [6, 6], "to": [9, 9]}`,
+      ],
+    )
+  })
+}
+
+test "a straight corner counts toward the limit, in a ring that runs clockwise" with scenarios {
+  with_tool(() => {
+    expect run_command("--max-corners 3 -", input: as_input(shape("-1,2 2,-1 -1,-1 -4,-1")))
+      == printed(
+        9,
+        [
+          `{"polygon": 0, "area": 4.5, "corners": [[-4, -1], [-1, -1], [-1, 2]]}`,
+          `{"polygon": 0, "area": 4.5, "corners": [[-1, -1], [2, -1], [-1, 2]]}`,
+        ],
+        [`{"pieces": [0, 1], "from": [-1, -1], "to": [-1, 2]}`],
+      )
+  })
+}
+
+test "a hole may pinch a polygon into parts, and hold an island" with scenarios {
+  with_tool(() => {
+    expect run_command("", input: as_input(shape("0,0 12,0 0,12 / 6,0 6,6 0,6; 4,4 5,4 4,5")))
+      == printed(
+        "54.5",
+        [
+          `{"polygon": 0, "area": 18, "corners": [[0, 0], [6, 0], [0, 6]]}`,
+          `{"polygon": 0, "area": 18, "corners": [[0, 6], [6, 6], [0, 12]]}`,
+          `{"polygon": 0, "area": 18, "corners": [[6, 0], [12, 0], [6, 6]]}`,
+          `{"polygon": 1, "area": 0.5, "corners": [[4, 4], [5, 4], [4, 5]]}`,
+        ],
+        [],
+      )
+  })
+}
+
 data PrintedPiece is Json { polygon: Int, area: F64, corners: List<(Int, Int)> }
 data PrintedEdge is Json { pieces: (Int, Int), from: (Int, Int), to: (Int, Int) }
 data Printed is Json { area: F64, pieces: List<PrintedPiece>, shared_edges: List<PrintedEdge> }
@@ -84,8 +135,9 @@ test "what's printed follows every rule when it's read back" with scenarios {
 }
 
 test "no polygons make no pieces" with scenarios {
+  options = each("", "--map --drop-straight")
   with_tool(() => {
-    expect run_command("", input: `{"polygons": []}`).stdout
+    expect run_command(options, input: `{"polygons": []}`).stdout
       == "\{\n  \"area\": 0,\n  \"pieces\": [],\n  \"shared_edges\": []\n}\n"
   })
 }
@@ -120,6 +172,10 @@ test "bad input is refused with a reason" with scenarios {
         with_outline("[0,0], [4,4], [4,0], [0,4]"),
         "polygons[0].outline crosses itself near [2, 2]",
       ),
+      (
+        with_outline("[0,0], [10,9], [10,0], [0,5]"),
+        "polygons[0].outline crosses itself near [4, 3]",
+      ),
       (with_outline("[0,0], [4,4]"), "polygons[0].outline needs at least 3 corners"),
       (with_outline("[0,0.5]"), `"polygons[0].outline[0][1]": must be a whole number`),
       (
@@ -129,6 +185,10 @@ test "bad input is refused with a reason" with scenarios {
       (with_outline("[0,1,2]"), `"polygons[0].outline[0][2]": has the wrong number of items`),
       (
         arrow.replace("}]}", `, "hole": []}]}`),
+        `"polygons[0]": line 1: hole isn't allowed here. Did you mean holes?`,
+      ),
+      (
+        `{"polygons": [{"outline": [[0, 0], [9, 0], [0, 9]], "hole": [[[1, 1], [2, 1], [1, 2]]]}]}`,
         `"polygons[0]": line 1: hole isn't allowed here. Did you mean holes?`,
       ),
       ("", "must be JSON, but is empty"),
@@ -155,6 +215,8 @@ test "a bad option or a missing file exits with 2" with scenarios {
   with_tool(() => {
     expect run_command("x") == refusal(2, `"x": no such file or folder`)
     expect run_command("arrow.json -m 2")
+      == refusal(2, "--max-corners must be at least 3 (see --help)")
+    expect run_command("-m 2", input: wedge)
       == refusal(2, "--max-corners must be at least 3 (see --help)")
   })
 }
@@ -303,6 +365,19 @@ test "holes may split a polygon into zones" with scenarios {
       [
         `{"polygon": 0, "zone": 0, "area": 6, "corners": [[0, 0], [3, 0], [3, 1], [3, 2], [0, 2]]}`,
         `{"polygon": 0, "zone": 1, "area": 8, "corners": [[5, 0], [9, 0], [9, 2], [5, 2], [5, 1]]}`,
+      ],
+      [],
+    )
+  })
+}
+
+test "a ring that touches itself at a point makes two zones" with scenarios {
+  with_tool(() => {
+    expect cut_map("0,0 1,0 1,1 2,1 2,2 1,2 1,1 0,1") == printed(
+      2,
+      [
+        `{"polygon": 0, "zone": 0, "area": 1, "corners": [[0, 0], [1, 0], [1, 1], [0, 1]]}`,
+        `{"polygon": 0, "zone": 1, "area": 1, "corners": [[1, 1], [2, 1], [2, 2], [1, 2]]}`,
       ],
       [],
     )
