@@ -11,7 +11,7 @@ import ./rules { depth, is_original, is_walled, laps, match_if_they_touch, polyg
 import ./seams
 import ./spots { Spot, winding }
 import ./straight { Run }
-import ./sweep { Outside }
+import ./survey { Outside }
 import ./walls { area_of, joined_walls }
 
 fn is_good_piece(piece: Piece, limit: Int) -> Bool {

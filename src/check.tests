@@ -2,7 +2,7 @@ import ./shapes { ring, shape }
 
 fn accepts(outline: Str, pieces: Str, limit: Int = 8) -> Bool {
   proposed = pieces.split(';').map(corners => Piece { corners: ring(corners), polygon: 0 })
-  is_right(proposed, shape(outline), sweep.survey(shape(outline)).outside, limit)
+  is_right(proposed, shape(outline), survey.of_polygons(shape(outline)).outside, limit)
 }
 
 const square = "0,0 2,0 2,2 0,2"
@@ -45,7 +45,7 @@ fn numbered(pieces: Str) -> List<Piece> {
 
 test "each piece has to name its own polygon, even if the areas are the same" {
   twins = shape("0,0 1,0 0,1; 5,0 6,0 5,1")
-  outside = sweep.survey(twins).outside
+  outside = survey.of_polygons(twins).outside
   (one, other) = (each(-1..=2), each(-1..=2))
   expect is_right(numbered("{one}: 0,0 1,0 0,1; {other}: 5,0 6,0 5,1"), twins, outside, 8)
     == (one == 0 and other == 1)
@@ -53,7 +53,7 @@ test "each piece has to name its own polygon, even if the areas are the same" {
 
 test "an edge may be split only at a corner that's on it" {
   touching = shape("0,0 4,0 0,4; 1,-2 3,-2 2,0")
-  outside = sweep.survey(touching).outside
+  outside = survey.of_polygons(touching).outside
   pieces = numbered("0: 0,0 2,0 4,0 0,4; 1: 1,-2 3,-2 2,0")
   expect is_right(pieces, touching, outside, 8)
   expect not make_up_each_polygon(pieces, touching, Outside {})
@@ -66,7 +66,7 @@ test "an edge may be split only at a corner that's on it" {
 test "pieces that overlap don't pass, even if each is just what its polygon needs" {
   nested = shape("0,0 9,0 0,9; 1,1 2,1 1,2")
   pieces = numbered("0: 0,0 9,0 0,9; 1: 1,1 2,1 1,2")
-  outside = sweep.survey(nested[..1]).outside
+  outside = survey.of_polygons(nested[..1]).outside
   expect make_up_each_polygon(pieces, nested, outside)
   expect not is_right(pieces, nested, outside, 8)
 }
@@ -79,7 +79,7 @@ test "a corner may not land in the middle of a neighbor's edge" {
 
 test "a polygon may have no pieces only if its holes leave nothing of it" {
   emptied = shape("{square} / 0,0 2,0 2,2 / 0,0 2,2 0,2")
-  outside = sweep.survey_map(emptied).outside
+  outside = survey.of_map(emptied).outside
   expect is_right([], emptied, outside, 8)
   expect not is_right([], shape("{square} / 0,0 2,0 2,2"), outside, 8)
   expect not is_right(numbered("0: {square}"), emptied, outside, 8)
@@ -97,7 +97,7 @@ fn accepts_joined(outline: Str, piece: Str, runs: Str) -> Bool {
     Run { edge: Edge { from: path[0], to: path[path.size - 1] }, left_out: path[1..path.size - 1] }
   })
 
-  outside = sweep.survey(shape(outline)).outside
+  outside = survey.of_polygons(shape(outline)).outside
   is_right(numbered("0: {piece}"), shape(outline), outside, 8, [proposed])
 }
 

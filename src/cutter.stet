@@ -14,10 +14,10 @@ import ./rules {
 }
 import ./spots { Spot }
 import ./straight
-import ./sweep { Region, Survey }
+import ./survey { Region, Survey }
 
 fn survey_of(polygons: [Polygon], is_map: Bool) -> Survey {
-  if is_map { sweep.survey_map(polygons) } else { sweep.survey(polygons) }
+  if is_map { survey.of_map(polygons) } else { survey.of_polygons(polygons) }
 }
 
 // Clipping the shortest ears first follows curves and long walls best, and leaves least to flip.
@@ -144,7 +144,7 @@ pub fn cut(
   // This comes after the survey, so that it can't change what's refused. The bridges are found
   // again, since one may have ended at a corner that's left out.
   runs: List<List<straight.Run>> = if drops_straight { straight.runs_of(regions) } else { [] }
-  straightened = runs.map(own => sweep.region_within(own.map(run => run.edge)))
+  straightened = runs.map(own => survey.region_within(own.map(run => run.edge)))
 
   pieces = pieces_of(if drops_straight { straightened } else { regions }, limit)
   if not check.is_right(pieces, polygons, outside, limit, runs)

@@ -1,7 +1,7 @@
 import ./shapes { ring, shape }
-import ./sweep { survey }
+import ./survey
 
-fn loops_in(text: Str) -> List<List<Point>> { loops_of(survey(shape(text)).regions[0]) }
+fn loops_in(text: Str) -> List<List<Point>> { loops_of(survey.of_polygons(shape(text)).regions[0]) }
 
 test "a loop crosses a bridge, goes around the hole and comes back" {
   expect loops_in("0,0 9,0 0,9 / 1,1 2,1 1,2") == [ring("0,0 9,0 0,9 1,1 1,2 2,1 1,1 0,9")]

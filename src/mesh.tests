@@ -1,10 +1,10 @@
 import ./ears
 import ./loops
 import ./shapes { point, shape }
-import ./sweep
+import ./survey
 
 fn flipped(text: Str, aim: Aim) -> Mesh {
-  [ring] = loops.loops_of(sweep.survey(shape(text)).regions[0]) else panic("there's one loop")
+  [ring] = loops.loops_of(survey.of_polygons(shape(text)).regions[0]) else panic("there's one loop")
   var mesh = Mesh(ears.triangulate(ring).triangles)
   mesh.flip_diagonals(aim)
   mesh
@@ -17,7 +17,7 @@ fn has_edge(mesh: Mesh, from: Point, to: Point) -> Bool {
 const two_posts = "0,0 7,0 7,30 0,30 / 1,1 2,1 2,2 / 1,28 2,28 2,29 / 4,1 5,1 5,2 / 4,28 5,28 5,29"
 
 test "a long bridge gives way to a short diagonal" {
-  bridges = sweep.survey(shape(two_posts)).regions[0].bridges
+  bridges = survey.of_polygons(shape(two_posts)).regions[0].bridges
   expect bridges.has(Edge { from: point(4, 1), to: point(2, 29) })
   expect not has_edge(flipped(two_posts, each(Aim.all)), point(4, 1), point(2, 29))
 }

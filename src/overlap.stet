@@ -10,7 +10,7 @@ import ./pairing
 import ./polygons { Polygon }
 import ./rules { depth }
 import ./spots { Spot, crossing, right_of, side, winding }
-import ./sweep { Outside }
+import ./survey { Outside }
 import ./walls { trimmed_edges }
 
 // True if no step goes against the way, which is 1 for rightward, -1 for leftward or 0 for neither.

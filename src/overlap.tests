@@ -1,6 +1,8 @@
 import ./shapes { point, ring, shape }
 
-fn passes(text: Str) -> Bool { is_ruled_out(shape(text), sweep.survey(shape(text)).outside) }
+fn passes(text: Str) -> Bool {
+  is_ruled_out(shape(text), survey.of_polygons(shape(text)).outside)
+}
 
 test "the sweep's paths pass for holes, islands, separate shapes and corners that touch" {
   expect passes("0,0 9,0 9,9 0,9 / 1,1 8,1 8,8 1,8; 3,3 4,3 3,4")

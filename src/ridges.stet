@@ -6,10 +6,10 @@
 import ./ears { Triangle }
 import ./geometry { Bounds, Edge, Point }
 import ./loops
-import ./sweep
+import ./survey
 
 fn triangulate_from_left(take edges: List<Edge>) -> List<Triangle> {
-  loops.loops_of(sweep.ridges_within(edges)).flat_map(ridge => {
+  loops.loops_of(survey.ridges_within(edges)).flat_map(ridge => {
     ears.clip(ridge, triangle => (triangle.a < triangle.b) == (triangle.b < triangle.c)).triangles
   })
 }

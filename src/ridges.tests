@@ -12,8 +12,8 @@ fn expect_tiling(edges: [Edge], triangles: [Triangle]) {
 }
 
 test "a ridge needs no bridge, and a ring with corners on both sides does" {
-  expect sweep.ridges_within(edges_of(ring("0,0 9,0 7,5 5,1 3,6 1,2"))).bridges == []
-  expect sweep.ridges_within(edges_of(ring("0,2 3,0 9,2 5,4"))).bridges
+  expect survey.ridges_within(edges_of(ring("0,0 9,0 7,5 5,1 3,6 1,2"))).bridges == []
+  expect survey.ridges_within(edges_of(ring("0,2 3,0 9,2 5,4"))).bridges
     == [Edge { from: point(5, 4), to: point(3, 0) }]
 }
 
@@ -26,14 +26,14 @@ test "straight corners, holes and rings that touch are tiled, lying down or upri
       "0,4 9,0 9,8 / 3,4 5,3 5,4 / 3,4 5,5 4,5",
     )
   )
-  edges = sweep.survey(polygons).regions[0].edges
+  edges = survey.of_polygons(polygons).regions[0].edges
   upright = edges.map(edge => Edge { from: turned_left(edge.from), to: turned_left(edge.to) })
   expect_tiling(edges, triangulate(edges))
   expect_tiling(upright, triangulate(upright))
 }
 
 // Clips each loop's ears up to a random one, and leaves the rest to ridges.
-fn after_some_ears(region: sweep.Region, edit rng: random.Rng) -> List<Triangle> {
+fn after_some_ears(region: survey.Region, edit rng: random.Rng) -> List<Triangle> {
   var triangles = List<Triangle>(), rest = List<Edge>()
   for corners in loops.loops_of(region) {
     chosen = ears.triangulate(corners).triangles[..rng.below(corners.size - 2)]
@@ -58,12 +58,12 @@ test "a board is tiled whatever holes it has, and however many ears were clipped
   for _ in 0..100 {
     (x, y) = (rng.below(6), rng.below(6))
     board.holes.push(List.filled_by(3, _ => point(x + rng.below(4), y + rng.below(4))))
-    survey = sweep.survey_map([board]) catch _ {
+    surveyed = survey.of_map([board]) catch _ {
       _ = board.holes.pop()
       continue
     }
 
-    region = survey.regions[0]
+    region = surveyed.regions[0]
     expect_tiling(region.edges, triangulate(region.edges))
     expect_tiling(region.edges, after_some_ears(region, edit rng))
   }

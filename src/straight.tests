@@ -1,6 +1,6 @@
 import ./shapes { point, ring, shape }
 
-fn runs_in(text: Str) -> List<List<Run>> { runs_of(sweep.survey_map(shape(text)).regions) }
+fn runs_in(text: Str) -> List<List<Run>> { runs_of(survey.of_map(shape(text)).regions) }
 
 // The corners that are left out of each polygon.
 fn left_out_of(text: Str) -> List<List<Point>> {

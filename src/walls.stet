@@ -7,7 +7,7 @@ import ./polygons { Polygon }
 import ./rules { depth, follows_walls, is_on, is_wall, is_walled, laps, polygon_edges, ring_area }
 import ./spots { Spot, crossing, winding }
 import ./straight { Run }
-import ./sweep { Facing, Outside }
+import ./survey { Facing, Outside }
 
 pub fn area_of(ring: [Point]) -> i128 {
   claim result == ring_area(ring)

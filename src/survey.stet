@@ -326,7 +326,7 @@ fn Sweep.into_survey(take self, polygon_count: Size) -> Survey {
 }
 
 // Fails with a Flaw if there is one. Rings may touch, but only at points.
-pub fn survey(polygons: [Polygon]) -> Survey {
+pub fn of_polygons(polygons: [Polygon]) -> Survey {
   sweep_across(chains_of(polygons), :nowhere).into_survey(polygons.size)
 }
 
@@ -346,7 +346,7 @@ fn Sweep.trimmed_chains(self) -> List<Chain> {
 
 // The same for a map, where different rings may also run along each other. It sweeps each ring,
 // then each polygon, and then all that the holes have left. Each sweep relies on those before it.
-pub fn survey_map(polygons: [Polygon]) -> Survey {
+pub fn of_map(polygons: [Polygon]) -> Survey {
   given = chains_of(polygons)
   for ring in given { _ = sweep_across([ring], :nowhere) }
 

@@ -1,7 +1,7 @@
 import ./shapes { ring, shape }
 
 fn verdict(text: Str) -> Text {
-  _ = survey(shape(text)) catch flaw { return flaw.message() }
+  _ = of_polygons(shape(text)) catch flaw { return flaw.message() }
   "fine"
 }
 
@@ -15,7 +15,7 @@ test "holes, islands and rings that touch at points are fine" {
 }
 
 test "an edge is split where a corner touches it" {
-  [region] = survey(shape("{square} / 4,0 5,2 3,2")).regions else panic("there's one polygon")
+  [region] = of_polygons(shape("{square} / 4,0 5,2 3,2")).regions else panic("there's one polygon")
   expected = edges_of(ring("0,0 4,0 3,2 5,2 4,0 9,0 9,9 0,9"))
   expect region.edges.sorted() == expected.sorted()
 }
@@ -72,7 +72,7 @@ test "polygons may not overlap" {
 }
 
 fn bridges_of(text: Str) -> List<Text> {
-  bridges = survey(shape(text)).regions.flat_map(region => region.bridges)
+  bridges = of_polygons(shape(text)).regions.flat_map(region => region.bridges)
   bridges.map(bridge => "{bridge.from} to {bridge.to}")
 }
 
@@ -84,7 +84,7 @@ test "each hole gets a bridge, unless it's linked by touching" {
 }
 
 fn map_verdict(text: Str) -> Text {
-  _ = survey_map(shape(text)) catch flaw { return flaw.message() }
+  _ = of_map(shape(text)) catch flaw { return flaw.message() }
   "fine"
 }
 
@@ -120,7 +120,7 @@ test "a map's ring is refused for its own flaw, even where nothing is left of it
 }
 
 test "a corner that a map's hole leaves behind splits nothing" {
-  [_, beside] = survey_map(shape("0,0 4,0 4,4 0,4 / 4,2 4,4 2,4; 4,0 6,0 4,6")).regions
+  [_, beside] = of_map(shape("0,0 4,0 4,4 0,4 / 4,2 4,4 2,4; 4,0 6,0 4,6")).regions
     else panic("there are two polygons")
   expect beside.edges.sorted() == edges_of(ring("4,0 6,0 4,6 4,2")).sorted()
 }
