@@ -1,5 +1,5 @@
 // The shapes that a user gives, and what can be wrong with them.
-import ./geometry { Point, double_area, edges_of }
+import ./geometry { Edge, Point, double_area, edges_of }
 
 // Each ring may run in either direction.
 pub data Polygon { outline: List<Point>, holes: List<List<Point>> = [] }
@@ -61,4 +61,24 @@ pub fn rings_of(polygons: [Polygon]) -> List<Ring> {
   }
 
   rings
+}
+
+// Edges with a polygon's inside on their left. `rings` has the ring that each of them is from.
+pub data Boundary { edges: List<Edge> = [], rings: List<RingName> = [] }
+
+// Lists the rings' edges in order.
+pub fn Boundary.new(rings: [Ring]) -> Boundary {
+  var boundary = Boundary {}
+  for ring in rings { boundary.add_ring(ring) }
+  boundary
+}
+
+pub fn Boundary.add_ring(edit self, ring: Ring) {
+  @edges.append(edges_of(ring.corners))
+  @rings.grow_by(ring.corners.size, ring.name)
+}
+
+pub fn Boundary.add(edit self, edge: Edge, ring: RingName) {
+  @edges.push(edge)
+  @rings.push(ring)
 }

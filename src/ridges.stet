@@ -6,10 +6,28 @@
 import ./ears { Triangle }
 import ./geometry { Bounds, Edge, Point }
 import ./loops
-import ./survey
+import ./survey { Region, bridge_from }
+import ./sweep { Span, Stop }
+
+// Each stretch of the inside that reaches a corner from the left gets a bridge to its latest
+// corner, unless its floor or its ceiling joins the two already.
+fn bridges_for(edges: [Edge]) -> List<Edge> {
+  var found = List<Edge>()
+  sweep.across(edges, :nowhere, stop => {
+    Stop { corner, arriving, below, .. } = stop
+    for at in 0..=arriving.size {
+      floor: Span? = if at == 0 { below } else { arriving[at - 1] }
+      bridge = bridge_from(corner, floor) else continue
+      is_joined = arriving.get(at - 1)?.left == bridge.to or arriving.get(at)?.left == bridge.to
+      if not is_joined { found.push(bridge) }
+    }
+  })
+
+  found
+}
 
 fn triangulate_from_left(take edges: List<Edge>) -> List<Triangle> {
-  loops.loops_of(survey.ridges_within(edges)).flat_map(ridge => {
+  loops.loops_of(Region { bridges: bridges_for(edges), edges }).flat_map(ridge => {
     ears.clip(ridge, triangle => (triangle.a < triangle.b) == (triangle.b < triangle.c)).triangles
   })
 }

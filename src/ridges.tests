@@ -12,8 +12,8 @@ fn expect_tiling(edges: [Edge], triangles: [Triangle]) {
 }
 
 test "a ridge needs no bridge, and a ring with corners on both sides does" {
-  expect survey.ridges_within(edges_of(ring("0,0 9,0 7,5 5,1 3,6 1,2"))).bridges == []
-  expect survey.ridges_within(edges_of(ring("0,2 3,0 9,2 5,4"))).bridges
+  expect bridges_for(edges_of(ring("0,0 9,0 7,5 5,1 3,6 1,2"))) == []
+  expect bridges_for(edges_of(ring("0,2 3,0 9,2 5,4")))
     == [Edge { from: point(5, 4), to: point(3, 0) }]
 }
 

@@ -1,3 +1,4 @@
+import ./geometry { edges_of }
 import ./shapes { ring, shape }
 
 fn verdict(text: Str) -> Text {
