@@ -1,4 +1,5 @@
 // Takes polygons through each stage: sweep, straighten, bridge, clip, flip, merge and check.
+import ./bridges { Region }
 import ./check
 import ./coverage
 import ./ears { Triangle }
@@ -14,7 +15,7 @@ import ./rules {
 }
 import ./spots { Spot }
 import ./straight
-import ./survey { Region, Survey }
+import ./survey { Survey }
 
 fn survey_of(polygons: [Polygon], is_map: Bool) -> Survey {
   if is_map { survey.of_map(polygons) } else { survey.of_polygons(polygons) }
@@ -144,7 +145,7 @@ pub fn cut(
   // This comes after the survey, so that it can't change what's refused. The bridges are found
   // again, since one may have ended at a corner that's left out.
   runs: List<List<straight.Run>> = if drops_straight { straight.runs_of(regions) } else { [] }
-  straightened = runs.map(own => survey.region_within(own.map(run => run.edge)))
+  straightened = runs.map(own => bridges.region_within(own.map(run => run.edge)))
 
   pieces = pieces_of(if drops_straight { straightened } else { regions }, limit)
   if not check.is_right(pieces, polygons, outside, limit, runs)

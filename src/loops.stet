@@ -1,6 +1,6 @@
 // Joins a region's edges and bridges into rings that have no holes, which ears can be clipped from.
+import ./bridges { Region }
 import ./geometry { Edge, Point, turn }
-import ./survey { Region }
 
 // Orders edges by where they start, and then counterclockwise, ending with straight down.
 fn comes_first(one: Edge, other: Edge) -> Bool {

@@ -3,10 +3,10 @@
 // A sweep bridges it into ridges. A ridge is a ring that runs from its leftmost corner to its
 // rightmost in a single edge, and back without ever turning around, or the same upside down.
 // Apart from those two, each of its corners that turns left is an ear.
+import ./bridges { Region, bridge_from }
 import ./ears { Triangle }
 import ./geometry { Bounds, Edge, Point }
 import ./loops
-import ./survey { Region, bridge_from }
 import ./sweep { Span, Stop }
 
 // Each stretch of the inside that reaches a corner from the left gets a bridge to its latest

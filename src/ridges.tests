@@ -3,6 +3,7 @@ import ./geometry { edges_of, turn }
 import ./pairing { pair_off }
 import ./polygons { Polygon }
 import ./shapes { point, ring, shape }
+import ./survey
 
 // Triangles that aren't flat or flipped tile the area if their sides cancel, apart from its edges.
 fn expect_tiling(edges: [Edge], triangles: [Triangle]) {
@@ -33,7 +34,7 @@ test "straight corners, holes and rings that touch are tiled, lying down or upri
 }
 
 // Clips each loop's ears up to a random one, and leaves the rest to ridges.
-fn after_some_ears(region: survey.Region, edit rng: random.Rng) -> List<Triangle> {
+fn after_some_ears(region: Region, edit rng: random.Rng) -> List<Triangle> {
   var triangles = List<Triangle>(), rest = List<Edge>()
   for corners in loops.loops_of(region) {
     chosen = ears.triangulate(corners).triangles[..rng.below(corners.size - 2)]

@@ -1,6 +1,6 @@
 // Finds the straight corners that can be left out, and joins the edges on either side of each.
+import ./bridges { Region }
 import ./geometry { Edge, Point, turn }
-import ./survey { Region }
 
 // One or more of a region's edges in a line, as a single edge, and the corners between them in
 // order.

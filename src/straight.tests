@@ -1,4 +1,5 @@
 import ./shapes { point, ring, shape }
+import ./survey
 
 fn runs_in(text: Str) -> List<List<Run>> { runs_of(survey.of_map(shape(text)).regions) }
 

@@ -1,15 +1,10 @@
 // Sweeps across the polygons to find their flaws, a bridge for each hole, and hints for the final
 // check.
-import graph { UnionFind }
+import ./bridges { BridgeFinder, Region }
 import ./crossings { crossing_of }
 import ./geometry { Edge, Point }
 import ./polygons { Boundary, Flaw, Polygon, RingName, rings_of }
 import ./sweep { Contact, Span, Stop }
-
-// One polygon's boundary, with its inside on the left. An edge is split wherever a corner touches
-// it, so edges meet only at their ends. The bridges cross the inside, and link every hole to the
-// outline, perhaps by way of other holes.
-pub data Region { edges: List<Edge> = [], bridges: List<Edge> = [] }
 
 // For an edge with the inside on its left, the corners that touch it, or that are straight above or
 // below it across empty space, in order along it.
@@ -31,17 +26,12 @@ pub data Outside {
 // There's a region for each polygon.
 pub data Survey { regions: List<Region>, outside: Outside }
 
-// A corner that no edge reaches from the left. It has a bridge if a polygon's inside is on its
-// left.
-data Tip { source: Int, bridge: Edge? }
-
 type Surveyor {
   contact: Contact,
   boundary: read Boundary,
   parts: Boundary = Boundary {},  // the same edges, split wherever a corner touches one
   outside: Outside = Outside {},
-  tips: List<Tip> = [],
-  touching: UnionFind = UnionFind(),  // groups of edges that are linked
+  bridge_finder: BridgeFinder = BridgeFinder(),
 
   // This waits until the sweep ends, since a crossing that's found later explains more.
   nesting_flaw: Flaw? = none,
@@ -135,12 +125,6 @@ fn Surveyor.find_nesting_flaw(self, stop: Stop) -> Flaw? {
   none
 }
 
-// Nothing stands between a corner and the latest one above the same floor, so that's a safe bridge.
-pub fn bridge_from(point: Point, below: Span?) -> Edge? {
-  floor = try below
-  if floor.is_floor { Edge { from: point, to: floor.latest } } else { none }
-}
-
 fn Surveyor.note_facing(edit self, span: Span, point: Point) {
   edge = @boundary.edges[span.source]
   @outside.facing.get_or_insert(edge, []).push(point)
@@ -173,12 +157,7 @@ fn Surveyor.visit(edit self, stop: Stop) {
   for span in arriving { @parts.add(span.edge_until(corner), @ring_of(span)) }
 
   @note_outside(stop)
-
-  meeting = arriving + leaving
-  for span in meeting { _ = @touching.union(meeting[0].source, span.source) }
-  if arriving.is_empty() {
-    @tips.push(Tip { source: leaving[0].source, bridge: bridge_from(corner, below) })
-  }
+  @bridge_finder.visit(stop)
 }
 
 // Fails if edges cross, or run along each other where they mayn't. A flaw in how they nest may just
@@ -201,13 +180,8 @@ fn Surveyor.into_survey(take self, polygon_count: Size) -> Survey {
   var regions = List.filled(polygon_count, Region {})
   for at, ring in @parts.rings { regions[ring.polygon].edges.push(@parts.edges[at]) }
 
-  // Edges that touch are linked already, so each group needs only the bridge of its leftmost tip.
-  var linked = Set<Int>()
-  for tip in @tips {
-    is_leftmost = linked.add(@touching.find(tip.source))
-    if is_leftmost and tip.bridge is some(bridge) {
-      regions[@boundary.rings[tip.source].polygon].bridges.push(bridge)
-    }
+  for (source, bridge) in @bridge_finder.finish() {
+    regions[@boundary.rings[source].polygon].bridges.push(bridge)
   }
 
   Survey { regions, outside: take @outside }
@@ -248,15 +222,4 @@ pub fn of_map(polygons: [Polygon]) -> Survey {
   var whole = sweep_across(left, :between_polygons).into_survey(polygons.size)
   whole.outside.trims = trims
   whole
-}
-
-// Finds the bridges for the boundary of one polygon, which is known to have no flaw. It's swept by
-// itself, so no other polygon's corner splits its edges.
-pub fn region_within(edges: [Edge]) -> Region {
-  boundary = Boundary { edges, rings: List.filled(edges.size, RingName { polygon: 0, hole: none }) }
-  alone = sweep_across(boundary, :between_polygons).into_survey(1) catch _ {
-    panic("a boundary that was surveyed has no flaw")
-  }
-
-  alone.regions[0]
 }

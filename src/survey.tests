@@ -72,18 +72,6 @@ test "polygons may not overlap" {
   expect verdict("{square}; 1,1 2,1 1,2") == "polygons[1] overlaps polygons[0] at [1, 1]"
 }
 
-fn bridges_of(text: Str) -> List<Text> {
-  bridges = of_polygons(shape(text)).regions.flat_map(region => region.bridges)
-  bridges.map(bridge => "{bridge.from} to {bridge.to}")
-}
-
-test "each hole gets a bridge, unless it's linked by touching" {
-  expect bridges_of("{square} / 1,1 2,1 1,2 / 5,5 6,5 5,6")
-    == ["[1, 1] to [0, 9]", "[5, 5] to [2, 1]"]
-  expect bridges_of("{square} / 1,1 2,1 1,2 / 2,1 6,5 5,6") == ["[1, 1] to [0, 9]"]
-  expect bridges_of("{square} / 3,3 9,5 5,6") == []
-}
-
 fn map_verdict(text: Str) -> Text {
   _ = of_map(shape(text)) catch flaw { return flaw.message() }
   "fine"
