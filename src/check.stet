@@ -3,6 +3,7 @@
 import ./convex { is_convex }
 import ./coverage
 import ./geometry { Edge, edges_of }
+import ./hints { Outside }
 import ./overlap
 import ./pairing { pair_off }
 import ./pieces { Piece, has_edge, pieces_from }
@@ -11,7 +12,6 @@ import ./rules { depth, is_original, is_walled, laps, match_if_they_touch, polyg
 import ./seams
 import ./spots { Spot, winding }
 import ./straight { Run }
-import ./survey { Outside }
 import ./walls { area_of, joined_walls }
 
 fn is_good_piece(piece: Piece, limit: Int) -> Bool {

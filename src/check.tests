@@ -1,4 +1,5 @@
 import ./shapes { ring, shape }
+import ./survey
 
 fn accepts(outline: Str, pieces: Str, limit: Int = 8) -> Bool {
   proposed = pieces.split(';').map(corners => Piece { corners: ring(corners), polygon: 0 })

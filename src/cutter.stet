@@ -1,4 +1,4 @@
-// Takes polygons through each stage: sweep, straighten, bridge, clip, flip, merge and check.
+// Takes polygons through each stage: survey, straighten, bridge, clip, flip, merge and check.
 import ./bridges { Region }
 import ./check
 import ./coverage

@@ -6,11 +6,11 @@
 // at most once. The sweep proposes these paths, and this module tests each of those steps.
 import ./coverage
 import ./geometry { Edge, Point, exact_turn, path_edges, steps_of, turn }
+import ./hints { Outside }
 import ./pairing
 import ./polygons { Polygon }
 import ./rules { depth }
 import ./spots { Spot, crossing, right_of, side, winding }
-import ./survey { Outside }
 import ./walls { trimmed_edges }
 
 // True if no step goes against the way, which is 1 for rightward, -1 for leftward or 0 for neither.

@@ -1,4 +1,5 @@
 import ./shapes { point, ring, shape }
+import ./survey
 
 fn passes(text: Str) -> Bool {
   is_ruled_out(shape(text), survey.of_polygons(shape(text)).outside)

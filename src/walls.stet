@@ -2,12 +2,12 @@
 // but what's claimed here is true whatever those say.
 import ./coverage
 import ./geometry { Edge, Point, double_area, edges_of, path_edges, ring_edges, steps_of, turn }
+import ./hints { Facing, Outside }
 import ./pairing { pair_off }
 import ./polygons { Polygon }
 import ./rules { depth, follows_walls, is_on, is_wall, is_walled, laps, polygon_edges, ring_area }
 import ./spots { Spot, crossing, winding }
 import ./straight { Run }
-import ./survey { Facing, Outside }
 
 pub fn area_of(ring: [Point]) -> i128 {
   claim result == ring_area(ring)
