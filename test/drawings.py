@@ -5,7 +5,6 @@ It also opens a large one in librsvg, if this machine has it. An argument sets i
 """
 import ctypes
 import ctypes.util
-import json
 import random
 import re
 import sys
@@ -13,9 +12,9 @@ from collections import Counter
 from pathlib import Path
 from xml.etree import ElementTree
 
-import maps
-from growth import box, turned
-from large import edges
+from helpers.geometry import box, edges, turned
+from helpers.maps import MAPS
+from helpers.program import cut
 
 MOST_BYTES = 100_000
 
@@ -57,22 +56,22 @@ def expect_right_picture(drawing, pieces):
     assert drawn == expected
 
 
-def check(name, polygons, count, options):
-    run = maps.cut(name, polygons, count, options)
-    assert run.returncode == 0, run.stderr
-    drawing = Path("out.svg").read_text()
-    expect_right_picture(drawing, json.loads(run.stdout)["pieces"])
-    expect_short_elements(drawing)
+def checked_drawing(name, polygons, count, options):
+    result = cut(name, polygons, count, options)
+    expect_right_picture(result.drawing, result.answer["pieces"])
+    expect_short_elements(result.drawing)
+    return result.drawing
 
 
-def expect_to_open(file):
+def expect_to_open(drawing):
     name = ctypes.util.find_library("rsvg-2")
     if name is None:
         return print("librsvg isn't here, so the drawing wasn't opened")
 
     load = ctypes.CDLL(name).rsvg_handle_new_from_file
     load.restype = ctypes.c_void_p
-    assert load(file.encode(), None), "librsvg refuses the drawing"
+    Path("large.svg").write_text(drawing)
+    assert load(b"large.svg", None), "librsvg refuses the drawing"
 
 
 def square_level(hole_count):
@@ -83,14 +82,13 @@ def square_level(hole_count):
 def main():
     hole_count = int(sys.argv[1]) if sys.argv[1:] else 55_000
     random.seed(1)
-    for shape in maps.MAPS:
+    for shape in MAPS:
         for count in [random.randint(1_000, 8_000), random.randint(8_000, 40_000)]:
             direction = random.choice([(1, 0), (0, 1), (-2, 3)])
             polygons = [turned(rings, direction) for rings in shape(count)[0]]
-            check(f"{shape.__name__} of {count}", polygons, count, ["--map", "-m", random.choice("348")])
+            checked_drawing(f"{shape.__name__} of {count}", polygons, count, ["--map", "-m", random.choice("348")])
 
-    check("a square level", [square_level(hole_count)], 4 * hole_count, [])
-    expect_to_open("out.svg")
+    expect_to_open(checked_drawing("a square level", [square_level(hole_count)], 4 * hole_count, []))
 
 
 if __name__ == "__main__":

@@ -1,33 +1,15 @@
 #!/usr/bin/env python3
 """Checks that the built program's time grows about as its input does, and not as the square."""
 import itertools
-import json
-import os
-import resource
-import subprocess
+
+from helpers.geometry import box, turned
+from helpers.program import time_ratio
+from helpers.shapes import fence, posts, saw
 
 SMALL, LARGE = 8_000, 128_000
 
 # With 16 times the corners, the square would take 256 times as long.
 MOST_GROWTH = 64
-
-
-def saw(count):
-    """Its teeth are one above another."""
-    return [[(5 + y % 2, y) for y in range(count)] + [(0, count - 1), (0, 0)]]
-
-
-def box(left, bottom, right, top):
-    return [(left, bottom), (right, bottom), (right, top), (left, top)]
-
-
-def posts(x, top):
-    return [box(x, y, x + 2, y + 2) for y in range(2, top, 4)]
-
-
-def fence(count):
-    """A row of posts, between two walls that have no corners along the way."""
-    return [box(0, 0, 6, count + 2)] + posts(2, count + 2)
 
 
 def avenue(count):
@@ -51,36 +33,10 @@ SHAPES = [saw, fence, avenue, maze]
 DIRECTIONS = [(1, 0), (0, 1), (-1, 0), (1, 1), (3, 2), (-1009, 314)]
 
 
-def turned(rings, direction):
-    dx, dy = direction
-    return [[(x * dx - y * dy, x * dy + y * dx) for x, y in ring] for ring in rings]
-
-
-def cpu_seconds():
-    usage = resource.getrusage(resource.RUSAGE_CHILDREN)
-    return usage.ru_utime + usage.ru_stime
-
-
-def seconds_to_cut(rings, options=()):
-    source = json.dumps({"polygons": [{"outline": rings[0], "holes": rings[1:]}]}).encode()
-    start = cpu_seconds()
-    subprocess.run([os.environ["PROGRAM"], *options], input=source, stdout=subprocess.DEVNULL, check=True)
-    return cpu_seconds() - start
-
-
-def growth(small, large, most=MOST_GROWTH, options=()):
-    """A busy machine can slow one run, so a bad result is measured again."""
-    for _ in range(3):
-        ratio = seconds_to_cut(large, options) / seconds_to_cut(small, options)
-        if ratio <= most:
-            break
-    return ratio
-
-
 def main():
     slow = []
     for shape, direction in itertools.product(SHAPES, DIRECTIONS):
-        ratio = growth(turned(shape(SMALL), direction), turned(shape(LARGE), direction))
+        ratio = time_ratio(turned(shape(SMALL), direction), turned(shape(LARGE), direction), MOST_GROWTH)
         print(f"{shape.__name__} toward {direction}: {ratio:.0f} times as long", flush=True)
         if ratio > MOST_GROWTH:
             slow.append((shape.__name__, direction))

@@ -3,13 +3,12 @@
 
 An argument sets the number of corners in each shape.
 """
-import json
 import math
-import os
 import random
-import subprocess
 import sys
-import time
+
+from helpers.answers import check_polygon
+from helpers.program import cut
 
 FAR = 999_999_999_999_999
 
@@ -79,55 +78,12 @@ def rocks(count):
 SHAPES = [circle, sunburst, spiral, comb, line, pillars, colonnade, rocks]
 
 
-def edges(ring):
-    return zip(ring, ring[1:] + ring[:1])
-
-
-def double_area(ring):
-    return sum(a[0] * b[1] - a[1] * b[0] for a, b in edges(ring))
-
-
-def check(rings, answer):
-    pieces = [piece["corners"] for piece in answer["pieces"]]
-    areas = [double_area(piece) for piece in pieces]
-    assert min(areas) > 0
-    assert sum(areas) == abs(double_area(rings[0])) - sum(abs(double_area(hole)) for hole in rings[1:])
-    assert {tuple(p) for piece in pieces for p in piece} == {tuple(p) for ring in rings for p in ring}
-    for piece in pieces:
-        assert len(piece) <= 8
-        for (ax, ay), (bx, by) in edges(piece):
-            assert all((bx - ax) * (y - ay) >= (by - ay) * (x - ax) for x, y in piece)
-
-    assert all(piece["polygon"] == 0 for piece in answer["pieces"])
-    owners = {(*a, *b): at for at, piece in enumerate(pieces) for a, b in edges(piece)}
-    shared = [
-        {"pieces": [left, right], "from": [ax, ay], "to": [bx, by]}
-        for (ax, ay, bx, by), left in owners.items()
-        if left < (right := owners.get((bx, by, ax, ay), -1))
-    ]
-    assert answer["shared_edges"] == sorted(shared, key=lambda edge: edge["pieces"])
-
-    # Each shared edge but one for each hole separates two parts.
-    assert len(answer["shared_edges"]) == len(pieces) - 1 + len(rings) - 1
-
-
-def as_input(rings):
-    return json.dumps({"polygons": [{"outline": rings[0], "holes": rings[1:]}]}).encode()
-
-
 def main():
     count = int(sys.argv[1]) if sys.argv[1:] else 100_000
     random.seed(1)
     for shape in SHAPES:
         rings = shape(count)
-        source = as_input(rings)
-        start = time.monotonic()
-        command = [os.environ["PROGRAM"], "--svg", "out.svg"]
-        output = subprocess.run(command, input=source, stdout=subprocess.PIPE, check=True).stdout
-        seconds = time.monotonic() - start
-        answer = json.loads(output)
-        check(rings, answer)
-        print(f"{shape.__name__}: {len(answer['pieces'])} pieces in {seconds:.1f} s", flush=True)
+        check_polygon(rings, cut(shape.__name__, [rings], count).answer)
 
 
 if __name__ == "__main__":

@@ -3,13 +3,14 @@
 
 An argument sets the number of corners in each shape.
 """
-import json
 import math
 import sys
 
-import maps
-from growth import box, fence, saw, turned
-from large import edges
+from helpers.answers import check_map
+from helpers.geometry import box, cells, edges, turned
+from helpers.maps import MAPS, bricks
+from helpers.program import cut
+from helpers.shapes import fence, saw
 
 
 def traced(ring):
@@ -28,7 +29,7 @@ def platform(count):
 
 
 def rooms(count):
-    holes = [box(30 * x + 5, 30 * y + 5, 30 * x + 30, 30 * y + 30) for x, y in maps.cells(count // 100)]
+    holes = [box(30 * x + 5, 30 * y + 5, 30 * x + 30, 30 * y + 30) for x, y in cells(count // 100)]
     side = max(holes)[2][0] + 5
     return [box(0, 0, side, side)] + holes
 
@@ -42,9 +43,7 @@ def blade(count):
 
 
 def answer(name, polygons, count, options):
-    run = maps.cut(f"{name} {' '.join(options)}", polygons, count, options)
-    assert run.returncode == 0, run.stderr
-    return json.loads(run.stdout)
+    return cut(f"{name} {' '.join(options)}", polygons, count, options).answer
 
 
 def main():
@@ -55,12 +54,12 @@ def main():
             tiled = [traced(ring) for ring in rings]
             assert answer(name, [tiled], count, ["--drop-straight"]) == answer(name, [rings], count, [])
 
-    for shape in maps.MAPS:
+    for shape in MAPS:
         level, zone_count = shape(count)
-        maps.check(level, zone_count, answer(shape.__name__, level, count, ["--map", "--drop-straight"]))
+        check_map(level, zone_count, answer(shape.__name__, level, count, ["--map", "--drop-straight"]))
 
     # Each brick keeps the corners where two others meet against it.
-    wall = [turned(rings, (10, 0)) for rings in maps.bricks(count // 15)[0]]
+    wall = [turned(rings, (10, 0)) for rings in bricks(count // 15)[0]]
     tiled = [[traced(outline)] for [outline] in wall]
     assert answer("wall", tiled, count, ["--map", "--drop-straight"]) == answer("wall", wall, count, ["--map"])
 

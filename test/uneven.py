@@ -8,8 +8,8 @@ import math
 import random
 import sys
 
-from growth import growth
-from thin import graph, level, slots
+from helpers.program import time_ratio
+from helpers.shapes import graph, level, slots
 
 # For four times the corners.
 MOST_GROWTH = 6
@@ -51,7 +51,7 @@ def main():
     slow = []
     for (shape, *zeros), pose, swaps in itertools.product(KINDS, [upright, leaning, slanted], [False, True]):
         stretch, axes, options = 10 ** random.randint(*zeros), mirrored(pose(), swaps), random.choice(OPTIONS)
-        ratio = growth(moved(shape(small, stretch), axes), moved(shape(large, stretch), axes), most, options)
+        ratio = time_ratio(moved(shape(small, stretch), axes), moved(shape(large, stretch), axes), most, options)
         name = f"{shape.__name__} of {stretch} along {axes} {' '.join(options)}"
         print(f"{name}: {ratio:.1f} times as long", flush=True)
         if ratio > most:
