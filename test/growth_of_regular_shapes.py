@@ -1,5 +1,5 @@
 #!/usr/bin/env python3
-"""Checks that the built program's time grows about as its input does, and not as the square."""
+"""Checks that the time to cut saws, fences and mazes grows about as their corners do, at any angle."""
 import itertools
 
 from helpers.geometry import box, turned

@@ -1,5 +1,5 @@
 #!/usr/bin/env python3
-"""Cuts large shapes with the built program, and checks each answer with exact arithmetic.
+"""Cuts large shapes with the built program, and checks each answer and how long it took.
 
 An argument sets the number of corners in each shape.
 """

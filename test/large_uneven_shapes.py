@@ -1,5 +1,5 @@
 #!/usr/bin/env python3
-"""Cuts tall levels and thin, uneven shapes with the built program, and checks how long they took.
+"""Cuts tall levels and thin, uneven shapes with the built program, and checks each answer and its time.
 
 An argument sets the number of corners in each shape.
 """
