@@ -3,7 +3,7 @@
 import ./convex { is_convex }
 import ./coverage
 import ./geometry { Edge, edges_of }
-import ./hints { Outside }
+import ./hints { Hints }
 import ./overlap
 import ./pairing { pair_off }
 import ./pieces { Piece, has_edge, pieces_from }
@@ -11,7 +11,6 @@ import ./polygons { Polygon }
 import ./rules { depth, is_original, is_walled, laps, match_if_they_touch, polygon_area, ring_area }
 import ./seams
 import ./spots { Spot, winding }
-import ./straight { Run }
 import ./walls { area_of, joined_walls }
 
 fn is_good_piece(piece: Piece, limit: Int) -> Bool {
@@ -19,9 +18,9 @@ fn is_good_piece(piece: Piece, limit: Int) -> Bool {
 }
 
 // True if each edge of the pieces is a wall, or has one of the pieces on its other side.
-pub spec fn fit_together(pieces: [Piece], polygon: Polygon, may_join: Bool) -> Bool {
+pub spec fn fit_together(pieces: [Piece], polygon: Polygon, drops_straight: Bool) -> Bool {
   every edge in coverage.all_edges(pieces) {
-    is_walled(edge, polygon, may_join) or coverage.all_edges(pieces).has(edge.reversed())
+    is_walled(edge, polygon, drops_straight) or coverage.all_edges(pieces).has(edge.reversed())
   }
 }
 
@@ -30,18 +29,18 @@ fn fills(
   pieces: [Piece],
   polygon: Polygon,
   number: Int,
-  outside: Outside,
-  runs: [List<Run>] = [],
+  hints: Hints,
+  drops_straight: Bool,
 ) -> Bool {
   proved require every piece in pieces { ring_area(piece.corners) > 0 }
-  claim if result { fit_together(pieces, polygon, may_join: runs.size > 0) }
+  claim if result { fit_together(pieces, polygon, drops_straight) }
   claim every spot: Spot {
     if result {
       pieces.sum(piece => laps(piece.corners, spot)) == depth(polygon, spot)
     }
   }
 
-  walls = joined_walls(polygon, number, outside, runs) else return false
+  walls = joined_walls(polygon, number, hints, drops_straight) else return false
   edges = pieces.flat_map(piece => edges_of(piece.corners)) + walls.map(wall => wall.reversed())
   if not pair_off(edges) { return false }
 
@@ -74,9 +73,9 @@ fn has_given_area(pieces: [Piece], polygon: Polygon) -> Bool {
 }
 
 // True if the pieces have the polygon's area, fit together, and are just where it is.
-spec fn make_up(pieces: [Piece], polygon: Polygon, may_join: Bool) -> Bool {
+spec fn make_up(pieces: [Piece], polygon: Polygon, drops_straight: Bool) -> Bool {
   pieces.sum(piece => ring_area(piece.corners)) == polygon_area(polygon)
-    and fit_together(pieces, polygon, may_join)
+    and fit_together(pieces, polygon, drops_straight)
     and every spot: Spot {
       pieces.sum(piece => laps(piece.corners, spot)) == depth(polygon, spot)
     }
@@ -85,13 +84,13 @@ spec fn make_up(pieces: [Piece], polygon: Polygon, may_join: Bool) -> Bool {
 fn make_up_each_polygon(
   pieces: [Piece],
   polygons: [Polygon],
-  outside: Outside,
-  runs: [List<Run>] = [],
+  hints: Hints,
+  drops_straight: Bool,
 ) -> Bool {
   proved require every piece in pieces { ring_area(piece.corners) > 0 }
   claim if result {
     every number, polygon in polygons {
-      make_up(pieces_from(pieces, number), polygon, may_join: runs.size > 0)
+      make_up(pieces_from(pieces, number), polygon, drops_straight)
     }
   }
 
@@ -99,7 +98,7 @@ fn make_up_each_polygon(
   for number, polygon in polygons {
     own = groups.get(number) else []  // A map's holes may leave nothing of a polygon.
     prove own == pieces_from(pieces, number)
-    if not has_given_area(own, polygon) or not fills(own, polygon, number, outside, runs) {
+    if not has_given_area(own, polygon) or not fills(own, polygon, number, hints, drops_straight) {
       return false
     }
   }
@@ -118,23 +117,8 @@ fn uses_only_given_corners(pieces: [Piece], polygons: [Polygon]) -> Bool {
   pieces.all(piece => piece.corners.all(corner => given.has(corner)))
 }
 
-// What this shows is claimed in src/cutter.stet. Wrong hints in `outside` or `runs` can't make a
-// wrong cut pass. There are runs for each polygon if straight corners were left out, and else none.
-pub fn is_right(
-  pieces: [Piece],
-  polygons: [Polygon],
-  outside: Outside,
-  limit: Int,
-  runs: [List<Run>] = [],
-) -> Bool {
-  pieces.all(piece => is_good_piece(piece, limit) and 0 <= piece.polygon < polygons.size)
-    and uses_only_given_corners(pieces, polygons)
-    and make_up_each_polygon(pieces, polygons, outside, runs)
-    and overlap.is_ruled_out(polygons, outside)
-}
-
-// A map needs this too, since each polygon's pieces might split a border in their own way.
-pub fn has_whole_borders(pieces: [Piece]) -> Bool {
+// In a map, each polygon's pieces might split a border in their own way.
+fn has_whole_borders(pieces: [Piece]) -> Bool {
   claim if result {
     every one in coverage.all_edges(pieces) {
       every other in coverage.all_edges(pieces) { match_if_they_touch(one, other) }
@@ -145,20 +129,38 @@ pub fn has_whole_borders(pieces: [Piece]) -> Bool {
   seams.are_whole(edges)
 }
 
+// The whole check, for pieces that were cut with these options. What it shows is claimed in
+// src/cutter.stet. Wrong hints can't make a wrong cut pass.
+pub fn is_right(
+  pieces: [Piece],
+  polygons: [Polygon],
+  hints: Hints,
+  limit: Int,
+  is_map: Bool,
+  drops_straight: Bool,
+) -> Bool {
+  pieces.all(piece => is_good_piece(piece, limit) and 0 <= piece.polygon < polygons.size)
+    and uses_only_given_corners(pieces, polygons)
+    and make_up_each_polygon(pieces, polygons, hints, drops_straight)
+    and overlap.is_ruled_out(polygons, hints)
+    and (not is_map or has_whole_borders(pieces))
+}
+
 pub proof fn wall_or_neighbor(
   pieces: [Piece],
   polygon: Polygon,
   piece: Piece,
   edge: Edge,
-  may_join: Bool,
+  drops_straight: Bool,
 ) {
-  require fit_together(pieces_from(pieces, piece.polygon), polygon, may_join)
+  require fit_together(pieces_from(pieces, piece.polygon), polygon, drops_straight)
   require pieces.has(piece), has_edge(piece, edge)
-  claim is_walled(edge, polygon, may_join)
+  claim is_walled(edge, polygon, drops_straight)
     or any other in pieces { has_edge(other, edge.reversed()) }
 
   spec own = pieces_from(pieces, piece.polygon)
   prove own.has(piece)
   prove coverage.all_edges(own).has(edge)
-  prove is_walled(edge, polygon, may_join) or any other in own { has_edge(other, edge.reversed()) }
+  prove is_walled(edge, polygon, drops_straight)
+    or any other in own { has_edge(other, edge.reversed()) }
 }

@@ -1,9 +1,14 @@
 import ./shapes { ring, shape }
+import ./straight { Run }
 import ./survey
+
+fn passes(pieces: [Piece], polygons: [Polygon], hints: Hints, limit: Int = 8) -> Bool {
+  is_right(pieces, polygons, hints, limit, is_map: false, drops_straight: false)
+}
 
 fn accepts(outline: Str, pieces: Str, limit: Int = 8) -> Bool {
   proposed = pieces.split(';').map(corners => Piece { corners: ring(corners), polygon: 0 })
-  is_right(proposed, shape(outline), survey.of_polygons(shape(outline)).outside, limit)
+  passes(proposed, shape(outline), survey.of_polygons(shape(outline)).hints, limit)
 }
 
 const square = "0,0 2,0 2,2 0,2"
@@ -46,30 +51,36 @@ fn numbered(pieces: Str) -> List<Piece> {
 
 test "each piece has to name its own polygon, even if the areas are the same" {
   twins = shape("0,0 1,0 0,1; 5,0 6,0 5,1")
-  outside = survey.of_polygons(twins).outside
+  hints = survey.of_polygons(twins).hints
   (one, other) = (each(-1..=2), each(-1..=2))
-  expect is_right(numbered("{one}: 0,0 1,0 0,1; {other}: 5,0 6,0 5,1"), twins, outside, 8)
+  expect passes(numbered("{one}: 0,0 1,0 0,1; {other}: 5,0 6,0 5,1"), twins, hints)
     == (one == 0 and other == 1)
 }
 
 test "an edge may be split only at a corner that's on it" {
   touching = shape("0,0 4,0 0,4; 1,-2 3,-2 2,0")
-  outside = survey.of_polygons(touching).outside
+  hints = survey.of_polygons(touching).hints
   pieces = numbered("0: 0,0 2,0 4,0 0,4; 1: 1,-2 3,-2 2,0")
-  expect is_right(pieces, touching, outside, 8)
-  expect not make_up_each_polygon(pieces, touching, Outside {})
+  expect passes(pieces, touching, hints)
+  expect not make_up_each_polygon(pieces, touching, Hints {}, drops_straight: false)
 
-  var misleading = Outside {}
+  var misleading = Hints {}
   misleading.facing[edges_of(ring(square))[0]] = ring("1,-1")
-  expect not fills(numbered("0: 0,0 1,-1 2,0 2,2 0,2"), shape(square)[0], 0, misleading)
+  expect not fills(
+    numbered("0: 0,0 1,-1 2,0 2,2 0,2"),
+    shape(square)[0],
+    0,
+    misleading,
+    drops_straight: false,
+  )
 }
 
 test "pieces that overlap don't pass, even if each is just what its polygon needs" {
   nested = shape("0,0 9,0 0,9; 1,1 2,1 1,2")
   pieces = numbered("0: 0,0 9,0 0,9; 1: 1,1 2,1 1,2")
-  outside = survey.of_polygons(nested[..1]).outside
-  expect make_up_each_polygon(pieces, nested, outside)
-  expect not is_right(pieces, nested, outside, 8)
+  hints = survey.of_polygons(nested[..1]).hints
+  expect make_up_each_polygon(pieces, nested, hints, drops_straight: false)
+  expect not passes(pieces, nested, hints)
 }
 
 test "a corner may not land in the middle of a neighbor's edge" {
@@ -80,10 +91,10 @@ test "a corner may not land in the middle of a neighbor's edge" {
 
 test "a polygon may have no pieces only if its holes leave nothing of it" {
   emptied = shape("{square} / 0,0 2,0 2,2 / 0,0 2,2 0,2")
-  outside = survey.of_map(emptied).outside
-  expect is_right([], emptied, outside, 8)
-  expect not is_right([], shape("{square} / 0,0 2,0 2,2"), outside, 8)
-  expect not is_right(numbered("0: {square}"), emptied, outside, 8)
+  hints = survey.of_map(emptied).hints
+  expect passes([], emptied, hints)
+  expect not passes([], shape("{square} / 0,0 2,0 2,2"), hints)
+  expect not passes(numbered("0: {square}"), emptied, hints)
 }
 
 test "a border has to be split alike on both sides" {
@@ -92,14 +103,16 @@ test "a border has to be split alike on both sides" {
 }
 
 // Each run is written as all of its corners.
-fn accepts_joined(outline: Str, piece: Str, runs: Str) -> Bool {
-  proposed = runs.split(';').map(text => {
+fn runs_in(runs: Str) -> List<Run> {
+  runs.split(';').map(text => {
     path = ring(text)
     Run { edge: Edge { from: path[0], to: path[path.size - 1] }, left_out: path[1..path.size - 1] }
   })
+}
 
-  outside = survey.of_polygons(shape(outline)).outside
-  is_right(numbered("0: {piece}"), shape(outline), outside, 8, [proposed])
+fn accepts_joined(outline: Str, piece: Str, runs: Str, drops_straight: Bool = true) -> Bool {
+  hints = Hints { ..survey.of_polygons(shape(outline)).hints, runs: [runs_in(runs)] }
+  is_right(numbered("0: {piece}"), shape(outline), hints, 8, is_map: false, drops_straight)
 }
 
 test "an edge may join walls that are in a line, if a run lists them" {
@@ -107,6 +120,12 @@ test "an edge may join walls that are in a line, if a run lists them" {
   expect accepts_joined(outline, piece, "0,0 1,0 2,0 3,0; 3,0 0,3; 0,3 0,0")
   expect not accepts_joined(outline, piece, "0,0 1,0 3,0; 3,0 0,3; 0,3 0,0")
   expect not accepts(outline, piece)
+}
+
+test "runs count for nothing unless straight corners are to be left out" {
+  runs = "0,0 1,0 3,0; 3,0 0,3; 0,3 0,0"
+  asked = each(false, true)
+  expect accepts_joined("0,0 1,0 3,0 0,3", "0,0 3,0 0,3", runs, drops_straight: asked) == asked
 }
 
 test "a run needn't list a repeated corner twice" {
@@ -119,4 +138,14 @@ test "a run can't smooth out a bend, even if the area stays the same" {
     "0,0 9,0 0,9",
     "0,0 3,1 6,-1 9,0; 9,0 0,9; 0,9 0,0",
   )
+}
+
+test "the whole check refuses a map whose border is joined on just one side" {
+  beside = shape("0,0 2,0 2,2; 2,0 3,0 2,1")
+  var surveyed = survey.of_map(beside)
+  surveyed.drop_straight_corners()
+  surveyed.hints.runs[0] = runs_in("0,0 2,0; 2,0 2,1 2,2; 2,2 0,0")
+  pieces = numbered("0: 0,0 2,0 2,2; 1: 2,0 3,0 2,1")
+  is_map = each(false, true)
+  expect is_right(pieces, beside, surveyed.hints, 8, is_map, drops_straight: true) != is_map
 }

@@ -14,7 +14,6 @@ import ./rules {
   covers, depth, has_no_dent, is_original, is_walled, match_if_they_touch, polygon_area, ring_area,
 }
 import ./spots { Spot }
-import ./straight
 import ./survey { Survey }
 
 fn survey_of(polygons: [Polygon], is_map: Bool) -> Survey {
@@ -96,7 +95,7 @@ pub fn cut(
   claim if succeeds {
     every piece in result {
       every edge in ring_edges(piece.corners) {
-        is_walled(edge, polygons[piece.polygon], may_join: drops_straight)
+        is_walled(edge, polygons[piece.polygon], drops_straight)
           or any other in result { has_edge(other, edge.reversed()) }
       }
     }
@@ -140,16 +139,13 @@ pub fn cut(
     result.sum(piece => ring_area(piece.corners)) == polygons.sum(polygon => polygon_area(polygon))
   }
 
-  Survey { regions, outside } = survey_of(polygons, is_map)
+  var surveyed = survey_of(polygons, is_map)
 
-  // This comes after the survey, so that it can't change what's refused. The bridges are found
-  // again, since one may have ended at a corner that's left out.
-  runs: List<List<straight.Run>> = if drops_straight { straight.runs_of(regions) } else { [] }
-  straightened = runs.map(own => bridges.region_within(own.map(run => run.edge)))
+  // This comes after the survey, so that it can't change what's refused.
+  if drops_straight { surveyed.drop_straight_corners() }
 
-  pieces = pieces_of(if drops_straight { straightened } else { regions }, limit)
-  if not check.is_right(pieces, polygons, outside, limit, runs)
-      or (is_map and not check.has_whole_borders(pieces)) {
+  pieces = pieces_of(surveyed.regions, limit)
+  if not check.is_right(pieces, polygons, surveyed.hints, limit, is_map, drops_straight) {
     panic("the pieces failed their final check, which is a bug in this program")
   }
 
@@ -159,7 +155,7 @@ pub fn cut(
 
   prove every piece in pieces {
     every edge in ring_edges(piece.corners) {
-      is_walled(edge, polygons[piece.polygon], may_join: drops_straight)
+      is_walled(edge, polygons[piece.polygon], drops_straight)
         or any other in pieces { has_edge(other, edge.reversed()) }
     }
   } by {

@@ -6,7 +6,7 @@
 // at most once. The sweep proposes these paths, and this module tests each of those steps.
 import ./coverage
 import ./geometry { Edge, Point, exact_turn, path_edges, steps_of, turn }
-import ./hints { Outside }
+import ./hints { Hints }
 import ./pairing
 import ./polygons { Polygon }
 import ./rules { depth }
@@ -47,20 +47,20 @@ fn detour(edge: Edge, corners: [Point]) -> List<Edge>? {
   steps_of(path)
 }
 
-fn add_detours(edit steps: List<Edge>, polygon: Polygon, number: Int, outside: Outside) -> Bool {
+fn add_detours(edit steps: List<Edge>, polygon: Polygon, number: Int, hints: Hints) -> Bool {
   claim if result {
     every spot: Spot {
       winding(old steps, spot) + depth(polygon, spot) <= winding(steps, spot)
     }
   }
 
-  edges = trimmed_edges(polygon, number, outside)
+  edges = trimmed_edges(polygon, number, hints)
   for at, edge in edges {
     invariant every spot: Spot {
       winding(old steps, spot) + winding(edges[..at], spot) <= winding(steps, spot)
     }
 
-    match outside.facing.get(edge) {
+    match hints.facing.get(edge) {
       some(corners) => steps.extend(detour(edge, corners) else return false)
       none => steps.push(edge)
     }
@@ -89,18 +89,18 @@ fn envelope(lowest: [Point], highest: [Point]) -> List<Edge>? {
   steps_of(highest) + steps_of(lowest).map(step => step.reversed())
 }
 
-pub fn is_ruled_out(polygons: [Polygon], outside: Outside) -> Bool {
+pub fn is_ruled_out(polygons: [Polygon], hints: Hints) -> Bool {
   claim if result {
     every spot: Spot { polygons.sum(polygon => depth(polygon, spot)) <= 1 }
   }
 
-  var steps = envelope(outside.lowest, outside.highest) else return false
+  var steps = envelope(hints.lowest, hints.highest) else return false
   for at, polygon in polygons {
     invariant every spot: Spot {
       polygons[..at].sum(done => depth(done, spot)) - 1 <= winding(steps, spot)
     }
 
-    if not add_detours(edit steps, polygon, at, outside) { return false }
+    if not add_detours(edit steps, polygon, at, hints) { return false }
   }
 
   pairing.pair_off(steps)

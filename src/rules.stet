@@ -74,10 +74,10 @@ pub spec fn follows_walls(path: [Point], edge: Edge, polygon: Polygon) -> Bool {
     and every step in path_edges(path) { is_on(step.to, edge) and is_wall(step, polygon) }
 }
 
-// True if the edge is a wall, or several in a line if they may be joined.
-pub spec fn is_walled(edge: Edge, polygon: Polygon, may_join: Bool) -> Bool {
+// True if the edge is a wall, or several in a line if straight corners are left out.
+pub spec fn is_walled(edge: Edge, polygon: Polygon, drops_straight: Bool) -> Bool {
   is_wall(edge, polygon)
-    or (may_join and any path: List<Point> { follows_walls(path, edge, polygon) })
+    or (drops_straight and any path: List<Point> { follows_walls(path, edge, polygon) })
 }
 
 // Shows on examples that these definitions mean what they say.

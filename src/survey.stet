@@ -2,12 +2,13 @@
 // the final check.
 import ./bridges { BridgeFinder, Region }
 import ./flaws { FlawFinder }
-import ./hints { Facing, HintFinder, Outside }
+import ./hints { Facing, HintFinder, Hints }
 import ./polygons { Boundary, Polygon, Ring, rings_of }
+import ./straight
 import ./sweep { Contact }
 
 // There's a region for each polygon.
-pub data Survey { regions: List<Region>, outside: Outside }
+pub data Survey { regions: List<Region>, hints: Hints }
 
 fn of_boundary(boundary: Boundary, contact: Contact, polygon_count: Size) -> Survey {
   var flaw_finder = FlawFinder(boundary, contact), hint_finder = HintFinder(boundary.edges)
@@ -26,7 +27,7 @@ fn of_boundary(boundary: Boundary, contact: Contact, polygon_count: Size) -> Sur
     regions[boundary.rings[source].polygon].bridges.push(bridge)
   }
 
-  Survey { regions, outside: hint_finder.finish() }
+  Survey { regions, hints: hint_finder.finish() }
 }
 
 // Fails with a Flaw if there is one. Rings may touch, but only at points.
@@ -81,6 +82,13 @@ pub fn of_map(polygons: [Polygon]) -> Survey {
   }
 
   var whole = of_boundary(kept, :between_polygons, polygons.size)
-  whole.outside.trims = trims
+  whole.hints.trims = trims
   whole
+}
+
+// Joins the edges at each straight corner. The bridges are found again, since one may have ended at
+// a corner that's left out.
+pub fn Survey.drop_straight_corners(edit self) {
+  @hints.runs = straight.runs_of(@regions)
+  @regions = @hints.runs.map(runs => bridges.region_within(runs.map(run => run.edge)))
 }

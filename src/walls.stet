@@ -1,13 +1,12 @@
-// The edges of the given polygons, as the final check reads them. It takes hints from the sweep,
+// The edges of the given polygons, as the final check reads them. It takes hints from the survey,
 // but what's claimed here is true whatever those say.
 import ./coverage
 import ./geometry { Edge, Point, double_area, edges_of, path_edges, ring_edges, steps_of, turn }
-import ./hints { Facing, Outside }
+import ./hints { Facing, Hints }
 import ./pairing { pair_off }
 import ./polygons { Polygon }
 import ./rules { depth, follows_walls, is_on, is_wall, is_walled, laps, polygon_edges, ring_area }
 import ./spots { Spot, crossing, winding }
-import ./straight { Run }
 
 pub fn area_of(ring: [Point]) -> i128 {
   claim result == ring_area(ring)
@@ -134,52 +133,52 @@ fn without_pairs(edges: [Edge]) -> List<Edge> {
 
 // Returns the given edges, less any stretch of a map where the polygon's rings run along each
 // other.
-pub fn trimmed_edges(polygon: Polygon, number: Int, outside: Outside) -> List<Edge> {
+pub fn trimmed_edges(polygon: Polygon, number: Int, hints: Hints) -> List<Edge> {
   claim every edge in result { is_wall(edge, polygon) }
   claim every spot: Spot { winding(result, spot) == depth(polygon, spot) }
 
   edges = given_edges(polygon)
-  facing = outside.trims.get(number) else return edges
+  facing = hints.trims.get(number) else return edges
   parts = split_all(edges, facing)
   prove every part in parts { is_wall(part, polygon) } by { parts_are_walls(part, edges, polygon) }
   without_pairs(parts)
 }
 
 // Returns the same, split wherever a corner touches one.
-fn walls_of(polygon: Polygon, number: Int, outside: Outside) -> List<Edge> {
+fn walls_of(polygon: Polygon, number: Int, hints: Hints) -> List<Edge> {
   claim every wall in result { is_wall(wall, polygon) }
   claim every spot: Spot { winding(result, spot) == depth(polygon, spot) }
 
-  edges = trimmed_edges(polygon, number, outside)
-  walls = split_all(edges, outside.facing)
+  edges = trimmed_edges(polygon, number, hints)
+  walls = split_all(edges, hints.facing)
   prove every wall in walls { is_wall(wall, polygon) } by { parts_are_walls(wall, edges, polygon) }
   walls
 }
 
-// Returns the same, joined into the polygon's runs if any are given. It's none unless those are
-// made of just its walls.
+// Returns the same, joined into the polygon's runs if straight corners are left out. It's none
+// unless those runs are made of just its walls.
 pub fn joined_walls(
   polygon: Polygon,
   number: Int,
-  outside: Outside,
-  runs: [List<Run>],
+  hints: Hints,
+  drops_straight: Bool,
 ) -> List<Edge>? {
   claim if result is some(edges) {
-    every edge in edges { is_walled(edge, polygon, may_join: runs.size > 0) }
+    every edge in edges { is_walled(edge, polygon, drops_straight) }
   }
 
   claim if result is some(edges) {
     every spot: Spot { winding(edges, spot) == depth(polygon, spot) }
   }
 
-  walls = walls_of(polygon, number, outside)
-  if runs.is_empty() { return walls }
+  walls = walls_of(polygon, number, hints)
+  if not drops_straight { return walls }
 
   var joined = List<Edge>(), parts = List<Edge>()
-  for run in runs[number] {
+  for run in hints.runs[number] {
     invariant every spot: Spot { winding(joined, spot) == winding(parts, spot) }
     invariant if every part in parts { is_wall(part, polygon) } {
-      every edge in joined { is_walled(edge, polygon, may_join: true) }
+      every edge in joined { is_walled(edge, polygon, drops_straight: true) }
     }
 
     joined.push(run.edge)
