@@ -1,9 +1,16 @@
-// Takes polygons through each stage: survey, straighten, bridge, clip, flip, merge and check.
+// Takes polygons through each stage:
+// 1. `survey` refuses their flaws and bridges their holes, and may then drop straight corners.
+// 2. `loops` joins each polygon's edges and bridges into rings with no holes.
+// 3. `ears` clips triangles off those rings, for as long as that's quick.
+// 4. `ridges` cuts whatever is left into triangles too.
+// 5. `mesh` flips poor diagonals to better ones.
+// 6. `merge` removes diagonals to make convex pieces.
+// 7. `check` tests the pieces against the given polygons.
 import ./bridges { Region }
 import ./check
 import ./coverage
-import ./ears { Triangle }
-import ./geometry { Edge, ring_edges }
+import ./ears { Patience }
+import ./geometry { Edge, Triangle, ring_edges }
 import ./loops
 import ./merge { CornerLimit }
 import ./mesh { Mesh }
@@ -22,10 +29,10 @@ fn survey_of(polygons: [Polygon], is_map: Bool) -> Survey {
 
 // Clipping the shortest ears first follows curves and long walls best, and leaves least to flip.
 // Once the search for them gets slow, ridges take over.
-fn mesh_of(region: Region, patience: Int) -> Mesh {
+fn mesh_of(region: Region, patience: Patience) -> Mesh {
   var triangles = List<Triangle>(), rest = List<Edge>()
   for ring in loops.loops_of(region) {
-    clipped = ears.triangulate(ring, patience)
+    clipped = ears.clip_while_quick(ring, patience)
     triangles.append(take clipped.triangles)
     rest.append(take clipped.rest)
   }
@@ -41,7 +48,7 @@ fn mesh_of(region: Region, patience: Int) -> Mesh {
 fn pieces_of(
   regions: [Region],
   limit: CornerLimit,
-  patience: Int = ears.usual_patience,
+  patience: Patience = ears.usual_patience,
 ) -> List<Piece> {
   var pieces = List<Piece>()
   for polygon, region in regions {

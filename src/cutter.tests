@@ -296,7 +296,9 @@ test "the pieces follow every rule when the search for ears is given up" (
 ) {
   set_time_limit(120s)
   polygons = if each(false, true) { chessboard(seed) } else { patchwork(seed, 5) }
-  pieces = pieces_of(survey.of_map(polygons).regions, limit, patience: each(0, 2, 4))
+  (free_looks, reserve_per_corner) = each((0, 0), (0, 1), (2, 1), (4, 1))
+  pieces =
+    pieces_of(survey.of_map(polygons).regions, limit, Patience { free_looks, reserve_per_corner })
   model.expect_right_pieces(polygons, limit, pieces)
   model.expect_right_neighbors(pieces, limit, shared_edges(pieces, is_map: true))
 }

@@ -1,42 +1,13 @@
-// Cuts one ring into triangles by clipping ears. An ear is a corner that turns left, and whose
-// triangle with its two neighbors holds no other corner.
-import ./geometry { Edge, Point, turn }
+// Clips ears off a ring, until it's all triangles or the ears get too slow to find. An ear is a
+// corner that turns left, and whose triangle with its two neighbors holds no other corner.
+import ./geometry { Edge, Point, Triangle, turn }
 import ./point_tree { PointTree }
-
-// Its corners run counterclockwise.
-pub data Triangle { a: Point, b: Point, c: Point }
-
-// True if the point is inside the triangle or on a side, and isn't one of its corners. A point on a
-// side has to count, or the corners that lie in a line would be left with no area to make a piece.
-fn Triangle.is_blocked_by(self, point: Point) -> Bool {
-  point != @a
-    and point != @b
-    and point != @c
-    and turn(@a, @b, point) >= 0
-    and turn(@b, @c, point) >= 0
-    and turn(@c, @a, point) >= 0
-}
-
-// Returns whether it's blocked, and how many of the tree's frames were looked at to find out.
-fn Triangle.search(self, dents: PointTree) -> (Bool, Int) {
-  var looks = 0
-  is_blocked = dents.any(
-    frame => {
-      looks += 1
-      frame.may_meet(@a, @b, @c)
-    },
-    dent => @is_blocked_by(dent),
-  )
-
-  (is_blocked, looks)
-}
-
-// How many looks a search gets for free. Ordinary ears need fewer, and a tree of 512 dents doesn't
-// have that many frames. A long sliver among scattered dents can need thousands.
-pub const usual_patience = 64
 
 // `rest` has the edges of the ring that's left if the clipping was given up, and else none.
 pub data Clipped { triangles: List<Triangle>, rest: List<Edge> = [] }
+
+// What to do about a corner that turns left. Giving up leaves it and all the others as they are.
+pub type Verdict = clip | skip | give_up
 
 // A corner's neighbors among the corners that remain, as positions in the ring.
 data Neighbors { before: Int, after: Int }
@@ -63,27 +34,6 @@ fn neighbors_in(ring: [Point], corner: Int) -> Neighbors {
   Neighbors { before: (corner - 1).floor_mod(ring.size), after: (corner + 1) % ring.size }
 }
 
-// The ring has its inside on its left. It may pass through a point more than once, and run both
-// ways along a bridge, but it may not cross itself.
-pub fn triangulate(ring: [Point], patience: Int = usual_patience) -> Clipped {
-  // If a triangle holds any corner then it holds one that doesn't turn left, so only those are
-  // searched. A clipped corner is outside of what remains, so the list never has to change.
-  var dents = List<Point>()
-  for corner, point in ring {
-    if candidate_at(ring, corner, neighbors_in(ring, corner)) is none { dents.push(point) }
-  }
-
-  dent_tree = PointTree(dents)
-
-  // A few long searches are harmless, so they draw on a reserve. It gives up when that runs out.
-  var reserve = ring.size * patience / 16
-  clip(ring, triangle => {
-    (is_blocked, looks) = triangle.search(dent_tree)
-    reserve -= max(looks - patience, 0)
-    if reserve < 0 { none } else { not is_blocked }
-  })
-}
-
 fn edges_left(ring: [Point], remaining: [Neighbors?]) -> List<Edge> {
   var edges = List<Edge>()
   for corner, around in remaining {
@@ -95,8 +45,9 @@ fn edges_left(ring: [Point], remaining: [Neighbors?]) -> List<Edge> {
   edges
 }
 
-// `is_ear` is asked only about corners that turn left, and gives up by returning none.
-pub fn clip(ring: [Point], is_ear: fn(Triangle) -> Bool?) -> Clipped {
+// The ring has its inside on its left. It may pass through a point more than once, and run both
+// ways along a bridge, but it may not cross itself. `judge` has to tell which corners are ears.
+pub fn clip(ring: [Point], judge: fn(Triangle) -> Verdict) -> Clipped {
   require ring.size >= 3
 
   var remaining: List<Neighbors?> = List.filled(ring.size, none)
@@ -115,10 +66,12 @@ pub fn clip(ring: [Point], is_ear: fn(Triangle) -> Bool?) -> Clipped {
       candidates.pop(comes_first) else panic("every ring has an ear")
     if remaining[corner] != neighbors { continue }
     triangle = triangle_at(ring, corner, neighbors)
-    can_clip = is_ear(triangle) else return Clipped { triangles, rest: edges_left(ring, remaining) }
-    if not can_clip { continue }
+    match judge(triangle) {
+      :clip => triangles.push(triangle)
+      :skip => continue
+      :give_up => return Clipped { triangles, rest: edges_left(ring, remaining) }
+    }
 
-    triangles.push(triangle)
     remaining[corner] = none
     for side in [neighbors.before, neighbors.after] {
       edit around = remaining[side] else panic("a corner's neighbors remain")
@@ -135,4 +88,58 @@ pub fn clip(ring: [Point], is_ear: fn(Triangle) -> Bool?) -> Clipped {
   }
 
   Clipped { triangles }
+}
+
+// True if the point is inside the triangle or on a side, and isn't one of its corners. A point on a
+// side has to count, or the corners that lie in a line would be left with no area to make a piece.
+fn blocks(point: Point, triangle: Triangle) -> Bool {
+  Triangle { a, b, c } = triangle
+  point != a
+    and point != b
+    and point != c
+    and turn(a, b, point) >= 0
+    and turn(b, c, point) >= 0
+    and turn(c, a, point) >= 0
+}
+
+// Returns whether a dent blocks the triangle, and how many looks at the tree's frames that took.
+fn search(dents: PointTree, triangle: Triangle) -> (Bool, Int) {
+  var looks = 0
+  is_blocked = dents.any(
+    frame => {
+      looks += 1
+      frame.may_meet(triangle.a, triangle.b, triangle.c)
+    },
+    dent => blocks(dent, triangle),
+  )
+
+  (is_blocked, looks)
+}
+
+// How much searching a ring is worth. Each search gets some looks for free. A few long searches are
+// harmless, so their further looks come out of a reserve, which is larger for a larger ring.
+pub data Patience { free_looks: Int, reserve_per_corner: Int }
+
+// Ordinary ears need fewer than these free looks, and a tree of 512 dents doesn't have that many
+// frames. A long sliver among scattered dents can need thousands. Changing either number changes
+// which large shapes are left to ridges, and so their pieces.
+pub const usual_patience = Patience { free_looks: 64, reserve_per_corner: 4 }
+
+// Finds the ears of any ring by searching for corners that block them, and gives up once the
+// reserve has run out.
+pub fn clip_while_quick(ring: [Point], patience: Patience = usual_patience) -> Clipped {
+  // If a triangle holds any corner then it holds one that doesn't turn left, so only those are
+  // searched. A clipped corner is outside of what remains, so the list never has to change.
+  var dents = List<Point>()
+  for corner, point in ring {
+    if candidate_at(ring, corner, neighbors_in(ring, corner)) is none { dents.push(point) }
+  }
+
+  dent_tree = PointTree(dents)
+  var reserve = ring.size * patience.reserve_per_corner
+  clip(ring, triangle => {
+    (is_blocked, looks) = search(dent_tree, triangle)
+    reserve -= max(looks - patience.free_looks, 0)
+    if reserve < 0 { :give_up } else if is_blocked { :skip } else { :clip }
+  })
 }

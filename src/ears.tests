@@ -3,14 +3,15 @@ import ./geometry { double_area, edges_of }
 import ./shapes { point, ring }
 
 fn expect_full_cover(corners: [Point]) {
-  areas = triangulate(corners).triangles.map(triangle => turn(triangle.a, triangle.b, triangle.c))
+  areas =
+    clip_while_quick(corners).triangles.map(triangle => turn(triangle.a, triangle.b, triangle.c))
   expect areas.size == corners.size - 2
   expect areas.all(area => area > 0)
   expect areas.sum() == double_area(edges_of(corners))
 }
 
 test "an arrowhead is cut through its dent" {
-  expect triangulate(ring("0,0 4,1 8,0 4,9")).triangles == [
+  expect clip_while_quick(ring("0,0 4,1 8,0 4,9")).triangles == [
     Triangle { a: point(4, 9), b: point(0, 0), c: point(4, 1) },
     Triangle { a: point(8, 0), b: point(4, 9), c: point(4, 1) },
   ]
@@ -35,8 +36,14 @@ test "a ring may run both ways along a bridge" {
 
 test "a search that takes too long leaves the rest of the ring" {
   corners = ring("0,0 4,1 8,0 4,9")
-  expect triangulate(corners, patience: 0) == Clipped { triangles: [], rest: edges_of(corners) }
-  expect triangulate(corners, patience: 1).rest == []
+  expect clip_while_quick(corners, Patience { free_looks: 0, reserve_per_corner: 0 })
+    == Clipped { triangles: [], rest: edges_of(corners) }
+  expect clip_while_quick(corners, Patience { free_looks: 1, reserve_per_corner: 0 }).rest == []
+}
+
+test "looks that aren't free come out of the reserve" {
+  patience = Patience { free_looks: 0, reserve_per_corner: 1 }
+  expect clip_while_quick(ring("0,0 4,1 8,0 4,9"), patience).rest == []
 }
 
 test "long slivers among many dents use up the usual patience, and a regular saw doesn't" {
@@ -44,6 +51,6 @@ test "long slivers among many dents use up the usual patience, and a regular saw
   base = [point(0, 0), point(20_000, 0)][..]
   noisy = List.filled_by(20_001, at => point(20_000 - at, rng.between(1, 1_000_000_000)))
   regular = List.filled_by(20_001, at => point(20_000 - at, 5 + at % 2))
-  expect not triangulate(base + noisy).rest.is_empty()
-  expect triangulate(base + regular).rest.is_empty()
+  expect not clip_while_quick(base + noisy).rest.is_empty()
+  expect clip_while_quick(base + regular).rest.is_empty()
 }

@@ -27,6 +27,9 @@ pub fn Edge.length_squared(self) -> i128 {
   width * width + height * height
 }
 
+// Its corners run counterclockwise.
+pub data Triangle { a: Point, b: Point, c: Point }
+
 // The shoelace formula for a triangle.
 pub spec fn exact_turn(a: Point, b: Point, c: Point) -> Int {
   a.x * b.y - b.x * a.y + b.x * c.y - c.x * b.y + c.x * a.y - a.x * c.y

@@ -3,7 +3,7 @@ import ./shapes { ring }
 
 // Returns the pieces in a fixed order, each starting from its leftmost corner.
 fn merged(outline: Str, limit: CornerLimit) -> List<List<Point>> {
-  var pieces = into_convex_pieces(Mesh(ears.triangulate(ring(outline)).triangles), limit)
+  var pieces = into_convex_pieces(Mesh(ears.clip_while_quick(ring(outline)).triangles), limit)
   for edit piece in pieces {
     piece.rotate_left(piece.find_min_by(corner => corner) else 0)
   }
@@ -32,7 +32,7 @@ test "a straight corner is kept, and counts toward the limit" {
 }
 
 test "a curve gets fewer pieces than from removing its longest diagonals first" {
-  mesh = Mesh(ears.triangulate(List.filled_by(200, x => Point { x, y: x * x })).triangles)
+  mesh = Mesh(ears.clip_while_quick(List.filled_by(200, x => Point { x, y: x * x })).triangles)
   longest_first = diagonals_of(mesh).sorted_by(diagonal => -diagonal.length_squared)
   expect into_convex_pieces(mesh, 8).size < merge_in_order(mesh, longest_first, 8).size
 }

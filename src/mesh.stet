@@ -1,6 +1,5 @@
 // Triangles that know their neighbors, and a pass that trades slivers for better triangles.
-import ./ears { Triangle }
-import ./geometry { Edge, Point, turn }
+import ./geometry { Edge, Point, Triangle, turn }
 
 // The sides of triangle t are at 3t, 3t + 1 and 3t + 2, counterclockwise. A side on a diagonal has
 // a twin, which runs the other way in the neighboring triangle.

@@ -5,7 +5,7 @@ import ./survey
 
 fn flipped(text: Str, aim: Aim) -> Mesh {
   [ring] = loops.loops_of(survey.of_polygons(shape(text)).regions[0]) else panic("there's one loop")
-  var mesh = Mesh(ears.triangulate(ring).triangles)
+  var mesh = Mesh(ears.clip_while_quick(ring).triangles)
   mesh.flip_diagonals(aim)
   mesh
 }

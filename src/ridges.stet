@@ -2,10 +2,10 @@
 //
 // A sweep bridges it into ridges. A ridge is a ring that runs from its leftmost corner to its
 // rightmost in a single edge, and back without ever turning around, or the same upside down.
-// Apart from those two, each of its corners that turns left is an ear.
+// Apart from those two ends, each of its corners that turns left is an ear.
 import ./bridges { Region, bridge_from }
-import ./ears { Triangle }
-import ./geometry { Bounds, Edge, Point }
+import ./ears
+import ./geometry { Bounds, Edge, Point, Triangle }
 import ./loops
 import ./sweep { Span, Stop }
 
@@ -26,10 +26,21 @@ fn bridges_for(edges: [Edge]) -> List<Edge> {
   found
 }
 
+// True if the middle corner is a ridge's leftmost or its rightmost, since a ridge turns around only
+// at those two.
+fn is_at_an_end(triangle: Triangle) -> Bool {
+  arrives_rightward = triangle.a < triangle.b
+  leaves_rightward = triangle.b < triangle.c
+  arrives_rightward != leaves_rightward
+}
+
+fn triangulate_ridge(ridge: [Point]) -> List<Triangle> {
+  ears.clip(ridge, triangle => if is_at_an_end(triangle) { :skip } else { :clip }).triangles
+}
+
 fn triangulate_from_left(take edges: List<Edge>) -> List<Triangle> {
-  loops.loops_of(Region { bridges: bridges_for(edges), edges }).flat_map(ridge => {
-    ears.clip(ridge, triangle => (triangle.a < triangle.b) == (triangle.b < triangle.c)).triangles
-  })
+  region = Region { bridges: bridges_for(edges), edges }
+  loops.loops_of(region).flat_map(ridge => triangulate_ridge(ridge))
 }
 
 fn turned_right(point: Point) -> Point { Point { x: point.y, y: -point.x } }

@@ -37,12 +37,13 @@ test "straight corners, holes and rings that touch are tiled, lying down or upri
 fn after_some_ears(region: Region, edit rng: random.Rng) -> List<Triangle> {
   var triangles = List<Triangle>(), rest = List<Edge>()
   for corners in loops.loops_of(region) {
-    chosen = ears.triangulate(corners).triangles[..rng.below(corners.size - 2)]
+    chosen = ears.clip_while_quick(corners).triangles[..rng.below(corners.size - 2)]
     var count = 0
     clipped = ears.clip(corners, triangle => {
-      wanted = try chosen.get(count)
-      if triangle == wanted { count += 1 }
-      triangle == wanted
+      wanted = chosen.get(count) else return :give_up
+      if triangle != wanted { return :skip }
+      count += 1
+      :clip
     })
 
     triangles.extend(clipped.triangles)
