@@ -25,18 +25,82 @@ fn View.place(self, point: Point) -> Text {
   "{x.to_fixed(2)},{y.to_fixed(2)}"
 }
 
+fn View.segment(self, edge: Edge) -> Text { "M{@place(edge.from)}L{@place(edge.to)}" }
+
+// How one kind of edge is drawn. The weight is its width in thin lines.
+data Style { color: Text, weight: F64, is_dashed: Bool = false }
+
+const thin = Style { color: "#5c6470", weight: 1.0 }
+const thick = Style { color: "#1d232b", weight: 2.5 }
+
+// The dashes have a color of their own too, since a short border may have room for only one.
+const dashed = Style { color: "#a3122a", weight: 2.0, is_dashed: true }
+
+// `line` is the width of a thin line, in pixels.
+fn Style.path(self, segments: Str, line: F64) -> Html {
+  width = (@weight * line).to_fixed(3)
+  if not @is_dashed {
+    return "<path d='{segments}' stroke='{@color}' stroke-width='{width}'/>\n"
+  }
+
+  dashes = "{(7.0 * line).to_fixed(3)} {(5.0 * line).to_fixed(3)}"
+  "<path d='{segments}' stroke='{@color}' stroke-width='{width}' stroke-dasharray='{dashes}' stroke-linecap='butt'/>\n"
+}
+
 // librsvg refuses a large drawing whose elements are much longer than this.
 const max_element_bytes = 100_000
 
-// An edge takes 28 bytes at most, so this many leave plenty of room for a style.
-const edges_per_part = 3000
+// A segment is M, L, two commas and four numbers, and no number is past the page's far corner.
+const max_segment_bytes = 4 + 4 * (margin + extent).to_fixed(2).size
+
+// When a path is split, the segments take up to this share of each part, and leave the rest for its
+// style. Any share that leaves enough would do, but another would move the splits.
+const segments_percent = 84
+const segments_per_part = max_element_bytes * segments_percent / 100 / max_segment_bytes
 
 // Returns one path for all of the edges, or several if that one would be too long.
-fn View.paths(self, edges: [Edge], styled: fn(Str) -> Html) -> List<Html> {
-  lines = edges.map(edge => "M{@place(edge.from)}L{@place(edge.to)}")
-  size = styled("").text().trim().size + lines.sum(line => line.size)
-  if size <= max_element_bytes { return [styled(lines.join(""))] }
-  lines.chunks(edges_per_part).map(part => styled(part.join("")))
+fn View.paths(self, edges: [Edge], style: Style, line: F64) -> List<Html> {
+  segments = edges.map(edge => @segment(edge))
+
+  // An empty path shows what the style adds, so a long one needn't be written just to be measured.
+  // The line break after it isn't part of the element.
+  style_bytes = style.path("", line).text().trim().size
+  if style_bytes + segments.sum(segment => segment.size) <= max_element_bytes {
+    return [style.path(segments.join(""), line)]
+  }
+
+  segments.chunks(segments_per_part).map(part => style.path(part.join(""), line))
+}
+
+// Each edge of the pieces is in just one of these lists.
+data EdgesByKind {
+  cuts: List<Edge>,     // between two pieces of one polygon
+  borders: List<Edge>,  // between two polygons
+  walls: List<Edge>,    // with a piece on one side only
+}
+
+fn EdgesByKind.new(pieces: [Piece], shared: [SharedEdge]) -> EdgesByKind {
+  var cuts = List<Edge>(), borders = List<Edge>(), inner = Set<Edge>()
+  for found in shared {
+    SharedEdge { left, right, edge } = found
+    if pieces[left].polygon == pieces[right].polygon { cuts.push(edge) } else { borders.push(edge) }
+    inner.extend([edge, edge.reversed()])
+  }
+
+  walls = pieces.flat_map(piece => edges_of(piece.corners)).filter(edge => not inner.has(edge))
+  EdgesByKind { cuts, borders, walls }
+}
+
+// Only a drawing that has borders gets a path for them, while the other two may be empty.
+fn View.strokes(self, pieces: [Piece], shared: [SharedEdge]) -> List<Html> {
+  EdgesByKind { cuts, borders, walls } = EdgesByKind(pieces, shared)
+
+  // With many pieces, lines of the usual width would hide them.
+  line = min(1.0, 30.0 / F64(pieces.size + 1).sqrt())
+  var paths = @paths(cuts, thin, line)
+  if not borders.is_empty() { paths.append(@paths(borders, dashed, line)) }
+  paths.append(@paths(walls, thick, line))
+  paths
 }
 
 // Returns a position in `colors` for each piece, taking them in turn but passing over any that an
@@ -54,60 +118,36 @@ fn choose_colors(piece_count: Size, shared: [SharedEdge]) -> List<Int> {
   chosen
 }
 
-// The dashes have a color of their own too, since a short border may have room for only one.
-fn View.dashed(self, borders: [Edge], line: F64) -> List<Html> {
-  if borders.is_empty() { return [] }
-  dashes = "{(7.0 * line).to_fixed(3)} {(5.0 * line).to_fixed(3)}"
-  @paths(
-    borders,
-    lines => "<path d='{lines}' stroke='#a3122a' stroke-width='{(2.0 * line).to_fixed(3)}' stroke-dasharray='{dashes}' stroke-linecap='butt'/>\n",
-  )
-}
-
-// An edge with a piece on one side only is thick, a border between two polygons is dashed, and an
-// edge inside a polygon is thin. Pointing at a piece shows its number.
-pub fn draw(pieces: [Piece], is_map: Bool = false) -> Text {
-  bounds = Bounds.around(pieces.flat_map(piece => piece.corners))
-    else Bounds { low: origin, high: origin }
-  view = View { bounds }
-  shared = shared_edges(pieces, is_map)
-  var cuts = List<Edge>(), borders = List<Edge>(), inner = Set<Edge>()
-  for found in shared {
-    SharedEdge { left, right, edge } = found
-    if pieces[left].polygon == pieces[right].polygon { cuts.push(edge) } else { borders.push(edge) }
-    inner.extend([edge, edge.reversed()])
-  }
-
-  boundary = pieces.flat_map(piece => edges_of(piece.corners)).filter(edge => not inner.has(edge))
-
+// Pointing at a piece shows its number.
+fn View.fills(self, pieces: [Piece], shared: [SharedEdge]) -> List<Html> {
   var shapes = List<Html>()
   for at, color in choose_colors(pieces.size, shared) {
-    points = pieces[at].corners.map(corner => view.place(corner)).join(" ")
+    points = pieces[at].corners.map(corner => @place(corner)).join(" ")
     shapes.push(
       "<polygon points='{points}' fill='{colors[color]}'><title>piece {at}</title></polygon>\n"
     )
   }
 
-  width = (view.pixels(bounds.width()) + 2.0 * margin).ceil()
-  height = (view.pixels(bounds.height()) + 2.0 * margin).ceil()
+  shapes
+}
 
-  // With many pieces, lines of the usual width would hide them.
-  line = min(1.0, 30.0 / F64(pieces.size + 1).sqrt())
-  thin = view.paths(
-    cuts,
-    lines => "<path d='{lines}' stroke='#5c6470' stroke-width='{line.to_fixed(3)}'/>\n",
-  )
-  thick = view.paths(
-    boundary,
-    lines => "<path d='{lines}' stroke='#1d232b' stroke-width='{(2.5 * line).to_fixed(3)}'/>\n",
-  )
-  picture: Html = """
+fn View.page(self, fills: [Html], strokes: [Html]) -> Html {
+  width = (@pixels(@bounds.width()) + 2.0 * margin).ceil()
+  height = (@pixels(@bounds.height()) + 2.0 * margin).ceil()
+  """
     <svg xmlns='http://www.w3.org/2000/svg' width='{width}' height='{height}' viewBox='0 0 {width} {height}'>
     <rect width='{width}' height='{height}' fill='#ffffff'/>
-    {shapes}<g fill='none' stroke-linecap='round'>
-    {thin}{view.dashed(borders, line)}{thick}</g>
+    {fills}<g fill='none' stroke-linecap='round'>
+    {strokes}</g>
     </svg>
 
     """
-  picture.text()
+}
+
+pub fn draw(pieces: [Piece], is_map: Bool = false) -> Text {
+  bounds = Bounds.around(pieces.flat_map(piece => piece.corners))
+    else Bounds { low: origin, high: origin }
+  view = View { bounds }
+  shared = shared_edges(pieces, is_map)
+  view.page(view.fills(pieces, shared), view.strokes(pieces, shared)).text()
 }

@@ -45,8 +45,14 @@ test "a path is split just when it would be longer than 100,000 bytes" {
   corner = Point { x: 1, y: 0 }
   view = View { bounds: Bounds { low: origin, high: Point { x: 1, y: 1 } } }
   edges = List.filled(3500, Edge { from: corner, to: corner })
-  for (padding, sizes) in [(1982, [100_000]), (1983, [86_001, 16_001])] {
-    paths = view.paths(edges, lines => "<path d='{lines}' id='{"x".repeat(padding)}'/>\n")
+  for (padding, sizes) in [(1957, [100_000]), (1958, [86_001, 16_001])] {
+    paths = view.paths(edges, Style { ..thin, color: "x".repeat(padding) }, 1.0)
     expect paths.map(path => path.text().trim().size) == sizes[..]
   }
+}
+
+test "the page's far corner makes the longest segment" {
+  corner = Point { x: 1, y: 0 }
+  view = View { bounds: Bounds { low: origin, high: Point { x: 1, y: 1 } } }
+  expect view.segment(Edge { from: corner, to: corner }).size == max_segment_bytes
 }
