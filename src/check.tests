@@ -1,4 +1,4 @@
-import ./shapes { ring, shape }
+import ./shapes { pieces_in, ring, shape }
 import ./straight { Run }
 import ./survey
 
@@ -7,8 +7,7 @@ fn passes(pieces: [Piece], polygons: [Polygon], hints: Hints, limit: Int = 8) ->
 }
 
 fn accepts(outline: Str, pieces: Str, limit: Int = 8) -> Bool {
-  proposed = pieces.split(';').map(corners => Piece { corners: ring(corners), polygon: 0 })
-  passes(proposed, shape(outline), survey.of_polygons(shape(outline)).hints, limit)
+  passes(pieces_in(pieces), shape(outline), survey.of_polygons(shape(outline)).hints, limit)
 }
 
 const square = "0,0 2,0 2,2 0,2"
@@ -22,7 +21,7 @@ test "too many corners, a dent, a star and a flat piece don't" {
   expect not accepts(square, square, limit: 3)
   expect not accepts("0,0 4,1 8,0 4,9", "0,0 4,1 8,0 4,9")
   expect not accepts("0,0 4,1 8,0 8,9 0,9", "0,0 4,1 8,0 8,9 0,9")
-  expect not is_good_piece(Piece { corners: ring("0,3 5,0 3,5 1,0 6,3"), polygon: 0 }, 8)
+  expect not is_good_piece(pieces_in("0,3 5,0 3,5 1,0 6,3")[0], 8)
   expect not accepts("0,0 1,0 2,0 0,2", "0,0 2,0 0,2; 0,0 1,0 2,0")
 }
 
@@ -33,41 +32,30 @@ test "nor do a gap, an overlap with the right area, and a new corner" {
 }
 
 test "the areas have to be the same, and neither more nor less" {
-  pieces = [Piece { corners: ring(square), polygon: 0 }]
+  pieces = pieces_in(square)
   expect has_given_area(pieces, shape("0,0 0,5 2,0 / 0,0 1,2 1,0")[0])
   expect not has_given_area(pieces, shape(each("0,0 7,0 0,1", "0,0 9,0 0,1"))[0])
-}
-
-// Each piece is written as its polygon's number, a colon and its corners.
-fn numbered(pieces: Str) -> List<Piece> {
-  pieces.split(';').map(piece => {
-    (number, some(corners)) = piece.cut(':') else panic("expected a colon")
-    Piece {
-      corners: ring(corners),
-      polygon: number.trim().to_int() else panic("expected a number"),
-    }
-  })
 }
 
 test "each piece has to name its own polygon, even if the areas are the same" {
   twins = shape("0,0 1,0 0,1; 5,0 6,0 5,1")
   hints = survey.of_polygons(twins).hints
   (one, other) = (each(-1..=2), each(-1..=2))
-  expect passes(numbered("{one}: 0,0 1,0 0,1; {other}: 5,0 6,0 5,1"), twins, hints)
+  expect passes(pieces_in("{one}: 0,0 1,0 0,1; {other}: 5,0 6,0 5,1"), twins, hints)
     == (one == 0 and other == 1)
 }
 
 test "an edge may be split only at a corner that's on it" {
   touching = shape("0,0 4,0 0,4; 1,-2 3,-2 2,0")
   hints = survey.of_polygons(touching).hints
-  pieces = numbered("0: 0,0 2,0 4,0 0,4; 1: 1,-2 3,-2 2,0")
+  pieces = pieces_in("0: 0,0 2,0 4,0 0,4; 1: 1,-2 3,-2 2,0")
   expect passes(pieces, touching, hints)
   expect not make_up_each_polygon(pieces, touching, Hints {}, drops_straight: false)
 
   var misleading = Hints {}
   misleading.facing[edges_of(ring(square))[0]] = ring("1,-1")
   expect not fills(
-    numbered("0: 0,0 1,-1 2,0 2,2 0,2"),
+    pieces_in("0,0 1,-1 2,0 2,2 0,2"),
     shape(square)[0],
     0,
     misleading,
@@ -77,7 +65,7 @@ test "an edge may be split only at a corner that's on it" {
 
 test "pieces that overlap don't pass, even if each is just what its polygon needs" {
   nested = shape("0,0 9,0 0,9; 1,1 2,1 1,2")
-  pieces = numbered("0: 0,0 9,0 0,9; 1: 1,1 2,1 1,2")
+  pieces = pieces_in("0: 0,0 9,0 0,9; 1: 1,1 2,1 1,2")
   hints = survey.of_polygons(nested[..1]).hints
   expect make_up_each_polygon(pieces, nested, hints, drops_straight: false)
   expect not passes(pieces, nested, hints)
@@ -94,12 +82,12 @@ test "a polygon may have no pieces only if its holes leave nothing of it" {
   hints = survey.of_map(emptied).hints
   expect passes([], emptied, hints)
   expect not passes([], shape("{square} / 0,0 2,0 2,2"), hints)
-  expect not passes(numbered("0: {square}"), emptied, hints)
+  expect not passes(pieces_in(square), emptied, hints)
 }
 
 test "a border has to be split alike on both sides" {
-  expect has_whole_borders(numbered("0: 0,0 2,0 2,1 2,2; 1: 2,0 3,0 2,1"))
-  expect not has_whole_borders(numbered("0: 0,0 2,0 2,2; 1: 2,0 3,0 2,1"))
+  expect has_whole_borders(pieces_in("0: 0,0 2,0 2,1 2,2; 1: 2,0 3,0 2,1"))
+  expect not has_whole_borders(pieces_in("0: 0,0 2,0 2,2; 1: 2,0 3,0 2,1"))
 }
 
 // Each run is written as all of its corners.
@@ -112,7 +100,7 @@ fn runs_in(runs: Str) -> List<Run> {
 
 fn accepts_joined(outline: Str, piece: Str, runs: Str, drops_straight: Bool = true) -> Bool {
   hints = Hints { ..survey.of_polygons(shape(outline)).hints, runs: [runs_in(runs)] }
-  is_right(numbered("0: {piece}"), shape(outline), hints, 8, is_map: false, drops_straight)
+  is_right(pieces_in(piece), shape(outline), hints, 8, is_map: false, drops_straight)
 }
 
 test "an edge may join walls that are in a line, if a run lists them" {
@@ -145,7 +133,7 @@ test "the whole check refuses a map whose border is joined on just one side" {
   var surveyed = survey.of_map(beside)
   surveyed.drop_straight_corners()
   surveyed.hints.runs[0] = runs_in("0,0 2,0; 2,0 2,1 2,2; 2,2 0,0")
-  pieces = numbered("0: 0,0 2,0 2,2; 1: 2,0 3,0 2,1")
+  pieces = pieces_in("0: 0,0 2,0 2,2; 1: 2,0 3,0 2,1")
   is_map = each(false, true)
   expect is_right(pieces, beside, surveyed.hints, 8, is_map, drops_straight: true) != is_map
 }

@@ -19,36 +19,26 @@ fn corners_in(pieces: [Piece]) -> Set<(Int, geometry.Point)> {
   Set.of(pieces.flat_map(piece => piece.corners.map(corner => (piece.polygon, corner))))
 }
 
-// Returns none if the map was refused, after comparing all that happened with the model.
-fn compare_map_with_model(polygons: [Polygon], limit: CornerLimit) -> List<Piece>? {
-  pieces = cut(polygons, limit, is_map: true) catch flaw {
-    expect not model.can_be_cut_as_map(polygons)
-    expect model.has_flaw_as_map(polygons, flaw)
-    expect cut(polygons, limit, is_map: true, drops_straight: true) fails flaw
-    return none
-  }
-
-  expect model.can_be_cut_as_map(polygons)
-  model.expect_right_pieces(polygons, limit, pieces)
-  model.expect_right_neighbors(pieces, limit, shared_edges(pieces, is_map: true))
-  compare_without_straight(polygons, limit, is_map: true, usual: pieces)
-  pieces
-}
-
 // Returns whether the polygons were cut, after comparing all that happened with the model.
-fn compare_with_model(polygons: [Polygon], limit: CornerLimit) -> Bool {
-  pieces = cut(polygons, limit) catch flaw {
-    expect not model.can_be_cut(polygons)
-    expect model.has_flaw(polygons, flaw)
-    expect cut(polygons, limit, drops_straight: true) fails flaw
+fn compare_with_model(polygons: [Polygon], limit: CornerLimit, is_map: Bool = false) -> Bool {
+  can_be_cut = if is_map { model.can_be_cut_as_map(polygons) } else { model.can_be_cut(polygons) }
+  pieces = cut(polygons, limit, is_map) catch flaw {
+    expect not can_be_cut
+    expect if is_map {
+      model.has_flaw_as_map(polygons, flaw)
+    } else {
+      model.has_flaw(polygons, flaw)
+    }
+
+    expect cut(polygons, limit, is_map, drops_straight: true) fails flaw
     return false
   }
 
-  expect model.can_be_cut(polygons)
+  expect can_be_cut
   model.expect_right_pieces(polygons, limit, pieces)
-  model.expect_right_neighbors(pieces, limit, shared_edges(pieces))
-  expect cut(polygons, limit, is_map: true) == pieces
-  compare_without_straight(polygons, limit, is_map: false, usual: pieces)
+  model.expect_right_neighbors(pieces, limit, shared_edges(pieces, is_map))
+  if not is_map { expect cut(polygons, limit, is_map: true) == pieces }
+  compare_without_straight(polygons, limit, is_map, usual: pieces)
   true
 }
 
@@ -219,7 +209,7 @@ test "awkward maps follow every rule" {
     "0,0 4,0 4,4 0,4; 4,0 8,0 8,4 4,4 / 4,2 6,1 6,3; 4,2 6,1 6,3",
     "0,0 4,0 4,9 0,9; 4,0 6,0 4,2; 4,2 7,1 7,3; 4,5 7,4 7,6",
   )
-  expect compare_map_with_model(shape(awkward), each(3, 4, 5, 100)) is not none
+  expect compare_with_model(shape(awkward), each(3, 4, 5, 100), is_map: true)
 }
 
 // A rectangle or half of one, in either direction. These often lie side by side.
@@ -258,7 +248,7 @@ test "a growing map is cut or refused just as the model says" (
   for _ in 0..60 {
     var grown = copy polygons
     for _ in 0..=rng.below(2) { grow_map(edit grown, edit rng, grid) }
-    if compare_map_with_model(grown, limit) is not none { polygons = grown }
+    if compare_with_model(grown, limit, is_map: true) { polygons = grown }
   }
 }
 
@@ -286,7 +276,7 @@ fn patchwork(seed: u64, side: Int) -> List<Polygon> {
 
 test "holes may carve a board up among polygons" (seed: u64, limit: SmallLimit) {
   set_time_limit(120s)
-  expect compare_map_with_model(patchwork(seed, 5), limit) is not none
+  expect compare_with_model(patchwork(seed, 5), limit, is_map: true)
 }
 
 // Only a large shape runs out of the usual patience, so this cuts small ones with next to none.

@@ -1,8 +1,4 @@
-import ./shapes { point, ring }
-
-fn pieces_in(text: Str) -> List<Piece> {
-  text.split(';').map(corners => Piece { corners: ring(corners), polygon: 0 })
-}
+import ./shapes { pieces_in, point }
 
 test "shared edges are listed by their pieces, with the earlier one on the left" {
   expect shared_edges(pieces_in("0,0 2,2 0,2; 2,0 4,0 2,2; 0,0 2,0 2,2")) == [
