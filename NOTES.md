@@ -40,14 +40,34 @@ A ring is an outline or a hole.
 ### Pieces
 - Where a corner touches the middle of another edge, even another polygon's, it becomes a corner of
   the pieces along that edge, unless `--drop-straight` leaves it out.
-- With `--drop-straight`, the pieces are those that I'd get by taking the straight corners out by
-  hand, unless another polygon's tip touches an edge, which would then be split there. A corner
-  that's left out of one polygon stays in another for which it's a real corner.
 - Pieces are listed by polygon, and then by their corners, which start from the leftmost (the lowest
   of those, in a tie). Shared edges are listed by their pieces, and then by `from`: x, and then y.
 - A large polygon may be cut differently, and into more or fewer pieces, once it's turned.
 
-### The drawing
-- It's 800 pixels on its longer side, plus a margin.
-- The file that `--svg` names is checked before the shape is read, and again just before it's saved.
-  Being the input file is reported first, then being the output, and then not being a drawing.
+### With `--map`
+- Where a hole runs along its outline or another hole, that stretch is no edge of the polygon. It
+  isn't drawn, and other polygons may cross it. All that's asked of two polygons is that their areas
+  don't overlap.
+- Holes may split a polygon into parts, which keep its number, or leave it with no pieces.
+- A corner that doesn't touch its own polygon's area is dropped, and splits nothing.
+
+### With `--drop-straight`
+- A corner is straight, for a polygon, where just two of that polygon's edges meet and one goes
+  exactly straight on from the other. It may be on a ring, or be another polygon's tip. So the
+  slightest bend stays, and so does a point where a hole's tip touches the outline.
+- With `--map`, that goes by the edges that the polygon has left, so holes in a row make one wall.
+- On a border, a corner is left out only if it's straight for both polygons, and otherwise it counts
+  toward the limit of both. A neighbor that touches only at a point keeps its corner, and adds none.
+- The pieces are those that I'd get by taking the straight corners out by hand, unless another
+  polygon's tip touches an edge, which would then be split there.
+
+### With `--svg`
+- The drawing is 800 pixels on its longer side, plus a margin.
+- No piece or path in it takes more than 100,000 bytes, unless a single piece has so many corners
+  that it needs more.
+- An existing file is replaced only if it's empty or its first four bytes are `<svg`. Any other, or
+  one that can't be read, is refused as "not a drawing". The input file and the one that the pieces
+  are printed to are always refused. Pipes, devices and standard streams are just written to.
+- The file is checked before the shape is read, and again just before it's saved. Being the input
+  file is reported first, then being the output, and then not being a drawing. What another program
+  writes to it during the save itself can still be lost.
