@@ -47,19 +47,26 @@ def cut(name, polygons, count, options=()):
         return Cut(json.loads(process.stdout), svg.read_text())
 
 
-def seconds_to_cut(rings, options=()):
+def seconds_to_cut(rings, options):
     process, seconds = run([rings], options, stdout=subprocess.DEVNULL)
     assert process.returncode == 0, process.stderr
     return seconds
 
 
-def time_ratio(first, second, most, options=()):
-    """Returns how many times as long the second polygon takes as the first.
+def time_ratio(name, first, second, options):
+    ratio = seconds_to_cut(second, options) / seconds_to_cut(first, options)
+    print(f"{name}: {ratio:.1f} times as long", flush=True)
+    return ratio
 
-    A busy machine can slow one run, so a result above `most` is measured again.
+
+def check_time_ratios(pairs, most):
+    """Each pair is a name, two polygons and options. The second may take `most` times as long as the first.
+
+    A busy machine slows a large run more than a small one, so a pair gets three tries. Each waits until
+    the other pairs have had theirs, so that one busy moment can't spoil all three. The scripts start in
+    the order of their names, so those that mainly do this are named to come last.
     """
     for _ in range(3):
-        ratio = seconds_to_cut(second, options) / seconds_to_cut(first, options)
-        if ratio <= most:
-            break
-    return ratio
+        pairs = [pair for pair in pairs if time_ratio(*pair) > most]
+
+    assert not pairs, f"these take more than {most:.3g} times as long: {[name for name, *_ in pairs]}"

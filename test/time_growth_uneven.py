@@ -8,7 +8,7 @@ import math
 import random
 import sys
 
-from helpers.program import time_ratio
+from helpers.program import check_time_ratios
 from helpers.shapes import graph, level, slots
 
 # For four times the corners.
@@ -44,20 +44,17 @@ def moved(rings, axes):
     return [[(x * xx + y * yx, x * xy + y * yy) for x, y in ring] for ring in rings]
 
 
-def main():
-    small, large, seed = map(int, sys.argv[1:] or [5_000, 80_000, 1])
-    most = MOST_GROWTH ** math.log(large / small, 4)
-    random.seed(seed)
-    slow = []
+def pairs(small, large):
     for (shape, *zeros), pose, swaps in itertools.product(KINDS, [upright, leaning, slanted], [False, True]):
         stretch, axes, options = 10 ** random.randint(*zeros), mirrored(pose(), swaps), random.choice(OPTIONS)
-        ratio = time_ratio(moved(shape(small, stretch), axes), moved(shape(large, stretch), axes), most, options)
         name = f"{shape.__name__} of {stretch} along {axes} {' '.join(options)}"
-        print(f"{name}: {ratio:.1f} times as long", flush=True)
-        if ratio > most:
-            slow.append(name)
+        yield name, moved(shape(small, stretch), axes), moved(shape(large, stretch), axes), options
 
-    assert not slow, f"these grow too fast: {slow}"
+
+def main():
+    small, large, seed = map(int, sys.argv[1:] or [5_000, 80_000, 1])
+    random.seed(seed)
+    check_time_ratios(pairs(small, large), MOST_GROWTH ** math.log(large / small, 4))
 
 
 if __name__ == "__main__":

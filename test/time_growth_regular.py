@@ -3,7 +3,7 @@
 import itertools
 
 from helpers.geometry import box, turned
-from helpers.program import time_ratio
+from helpers.program import check_time_ratios
 from helpers.shapes import fence, posts, saw
 
 SMALL, LARGE = 8_000, 128_000
@@ -33,15 +33,13 @@ SHAPES = [saw, fence, avenue, maze]
 DIRECTIONS = [(1, 0), (0, 1), (-1, 0), (1, 1), (3, 2), (-1009, 314)]
 
 
-def main():
-    slow = []
+def pairs():
     for shape, direction in itertools.product(SHAPES, DIRECTIONS):
-        ratio = time_ratio(turned(shape(SMALL), direction), turned(shape(LARGE), direction), MOST_GROWTH)
-        print(f"{shape.__name__} toward {direction}: {ratio:.0f} times as long", flush=True)
-        if ratio > MOST_GROWTH:
-            slow.append((shape.__name__, direction))
+        yield f"{shape.__name__} toward {direction}", turned(shape(SMALL), direction), turned(shape(LARGE), direction), []
 
-    assert not slow, f"these grow too fast: {slow}"
+
+def main():
+    check_time_ratios(pairs(), MOST_GROWTH)
 
 
 if __name__ == "__main__":
